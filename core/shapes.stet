@@ -1,0 +1,54 @@
+// The overlapping ranges that give a term such as "rather cold" its meaning.
+
+// A shape's points go from low to high, and the fit changes in a straight line between them. Equal
+// points make a sharp edge, and a reading that's exactly on it fits fully.
+pub type Shape =
+  | low(full: F64, gone: F64)   // Fits fully up to `full`, and fades out by `gone`.
+  | high(from: F64, full: F64)  // Fades in from `from`, and fits fully from `full` on.
+  | triangle(from: F64, peak: F64, to: F64)
+  | trapezoid(from: F64, first_full: F64, last_full: F64, to: F64)
+
+pub fn Shape.is_valid(self) -> Bool {
+  match self {
+    :low(a, b) | :high(a, b) => is_span(a, b)
+    :triangle(a, b, c) => is_span(a, b) and is_span(b, c)
+    :trapezoid(a, b, c, d) => is_span(a, b) and is_span(b, c) and is_span(c, d)
+  }
+}
+
+// The width has to be finite as well as the ends, since a slope is divided by it.
+fn is_span(from: F64, to: F64) -> Bool { from <= to and (to - from).is_finite() }
+
+// Returns how well a reading fits, from 0 (not at all) to 1 (fully).
+pub fn Shape.fit(self, reading: F64) -> F64 {
+  proved require @is_valid() and reading.is_finite()
+
+  claim 0.0 <= result <= 1.0
+
+  match self {
+    :low(full, gone) => fade_out(reading, full, gone)
+    :high(from, full) => fade_in(reading, from, full)
+    :triangle(a, b, c) => min(fade_in(reading, a, b), fade_out(reading, b, c))
+    :trapezoid(a, b, c, d) => min(fade_in(reading, a, b), fade_out(reading, c, d))
+  }
+}
+
+fn fade_in(reading: F64, from: F64, full: F64) -> F64 {
+  proved require is_span(from, full) and reading.is_finite()
+
+  claim 0.0 <= result <= 1.0
+
+  if reading >= full { return 1.0 }
+  if reading <= from { return 0.0 }
+  (reading - from) / (full - from)
+}
+
+fn fade_out(reading: F64, full: F64, gone: F64) -> F64 {
+  proved require is_span(full, gone) and reading.is_finite()
+
+  claim 0.0 <= result <= 1.0
+
+  if reading <= full { return 1.0 }
+  if reading >= gone { return 0.0 }
+  (gone - reading) / (gone - full)
+}
