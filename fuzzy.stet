@@ -4,6 +4,12 @@ pub module
 
 must only panic explicitly
 
+import ./core/design
 import ./core/shapes
 
 pub type Shape = shapes.Shape
+pub type Term = design.Term
+pub type Input = design.Input
+pub type Action = design.Action
+pub type Design = design.Design
+pub type DesignError = design.DesignError

@@ -1,0 +1,101 @@
+// What an author declares, and the mistakes that are refused before a controller runs.
+
+import ./shapes { Shape }
+
+pub data Design {
+  inputs: List<Input>,
+  actions: List<Action>,
+
+  // Each is a sentence, such as "if room is cold and trend is not warming then heat a lot".
+  rules: List<Text>,
+
+  // These are blended like any other rule, but their outputs never change.
+  locked_rules: List<Text> = [],
+
+  // The command when no rule applies.
+  fallback: F64,
+}
+
+// Something that's measured, and the words for describing it.
+pub data Input { name: Text, terms: List<Term> }
+
+pub data Term { name: Text, shape: Shape }
+
+// What a rule can ask for. Each rule that names an action gets its own output, which begins at
+// `start` and stays between `low` and `high`.
+pub data Action { name: Text, start: F64, low: F64, high: F64 }
+
+pub type DesignError =
+  | bad_name(name: Text)
+  | duplicate(name: Text)
+  | bad_shape(input: Text, term: Text)
+  | bad_range(action: Text)
+  | bad_fallback
+  | bad_sentence(rule: Text)
+  | unknown_input(rule: Text, name: Text)
+  | unknown_term(rule: Text, name: Text)
+  | unknown_action(rule: Text, name: Text)
+
+pub DesignError is Shown {
+  fn text(self) -> Text {
+    match self {
+      :bad_name(name) => "'{name}' can't be used in a rule: a name is words with one space between, and only an action's may include 'is', 'and' or 'then'"
+      :duplicate(name) => "'{name}' is declared twice"
+      :bad_shape(input, term) =>
+        "'{input} is {term}' needs points that go from low to high, a finite distance apart"
+      :bad_range(action) => "'{action}' needs finite numbers, with low <= start <= high"
+      :bad_fallback => "the fallback has to be finite"
+      :bad_sentence(rule) => "'{rule}' isn't of the form 'if INPUT is TERM and ... then ACTION'"
+      :unknown_input(rule, name) => "there's no input '{name}', in '{rule}'"
+      :unknown_term(rule, name) => "its input has no term '{name}', in '{rule}'"
+      :unknown_action(rule, name) => "there's no action '{name}', in '{rule}'"
+    }
+  }
+}
+
+// Checks all but the wording of the rules, which is checked as they're read.
+pub fn Design.check(self) fails DesignError {
+  for input in @inputs { input.check() }
+  for action in @actions { action.check() }
+  check_distinct(@inputs.map(input => input.name))
+  check_distinct(@actions.map(action => action.name))
+  check_distinct(@rules + @locked_rules)
+  if not @fallback.is_finite() { fail :bad_fallback }
+}
+
+fn Input.check(self) fails DesignError {
+  check_condition_name(@name)
+  for term in @terms {
+    check_condition_name(term.name)
+    if not term.shape.is_valid() { fail :bad_shape(@name, term.name) }
+  }
+
+  check_distinct(@terms.map(term => term.name))
+}
+
+fn Action.check(self) fails DesignError {
+  check_name(@name)
+  if not @is_valid() { fail :bad_range(@name) }
+}
+
+pub fn Action.is_valid(self) -> Bool { @low.is_finite() and @high.is_finite() and @allows(@start) }
+
+pub fn Action.allows(self, output: F64) -> Bool { @low <= output <= @high }
+
+// A rule is read word by word, so it could never match a name with any other spacing.
+fn check_name(name: Str) fails DesignError {
+  if name.is_empty() or name.words().list().join(" ") != name { fail :bad_name(name) }
+}
+
+// These words divide a rule into its parts, so a name with one of them could be read two ways.
+fn check_condition_name(name: Str) fails DesignError {
+  check_name(name)
+  if name.words().any(word => word is "is" | "and" | "then") { fail :bad_name(name) }
+}
+
+fn check_distinct(names: [Text]) fails DesignError {
+  var seen = Set<Text>()
+  for name in names {
+    if not seen.add(name) { fail :duplicate(name) }
+  }
+}

@@ -1,0 +1,68 @@
+import ./samples { chilly, heating }
+
+test "a sound design is accepted" { heating().check() }
+
+test "an input or a term needs a name that a rule can spell" {
+  name = each("", " room", "the  room", "room\t", "warm and wet", "is", "now then")
+  var design = heating()
+  if each(true, false) {
+    design.inputs[0].name = name
+  } else {
+    design.inputs[0].terms[1].name = name
+  }
+
+  expect design.check() fails :bad_name(refused) and refused == name
+}
+
+test "an action's name may have any words, but needs some" {
+  var design = heating()
+  design.actions[0].name = "heat and then see how it is"
+  design.check()
+  design.actions[0].name = ""
+  expect design.check() fails :bad_name("")
+}
+
+test "nothing may be declared twice" {
+  var inputs = heating(), terms = heating(), actions = heating()
+  inputs.inputs[1].name = "room"
+  terms.inputs[0].terms[2].name = "fine"
+  actions.actions[1].name = "heat a lot"
+  expect inputs.check() fails :duplicate("room")
+  expect terms.check() fails :duplicate("fine")
+  expect actions.check() fails :duplicate("heat a lot")
+}
+
+test "a rule can't be both locked and free" {
+  expect Design { ..heating(), locked_rules: [chilly] }.check() fails :duplicate(_)
+}
+
+test "two inputs may use the same word" {
+  var design = heating()
+  design.inputs[1].terms[0].name = "fine"
+  design.check()
+}
+
+test "a shape that's out of order is named" {
+  var design = heating()
+  design.inputs[0].terms[1].shape = :triangle(24.0, 20.0, 16.0)
+  expect design.check() fails :bad_shape("room", "fine")
+}
+
+test "an action has to start inside a finite range" {
+  (start, low, high) = each(
+    (0.0, 1.0, 2.0),
+    (3.0, 1.0, 2.0),
+    (1.5, 2.0, 1.0),
+    (F64.nan(), 1.0, 2.0),
+    (1.0, -F64.infinity(), 2.0),
+    (1.0, 1.0, F64.infinity()),
+  )
+
+  design = Design { ..heating(), actions: [Action { name: "go", start, low, high }] }
+  expect design.check() fails :bad_range("go")
+}
+
+test "the fallback has to be finite" {
+  design = Design { ..heating(), fallback: each(F64.nan(), F64.infinity()) }
+  expect design.check() fails :bad_fallback
+}
