@@ -55,6 +55,8 @@ pub DesignError is Shown {
 
 // Checks all but the wording of the rules, which is checked as they're read.
 pub fn Design.check(self) fails DesignError {
+  claim if succeeds { @is_sound() }
+
   for input in @inputs { input.check() }
   for action in @actions { action.check() }
   check_distinct(@inputs.map(input => input.name))
@@ -63,7 +65,19 @@ pub fn Design.check(self) fails DesignError {
   if not @fallback.is_finite() { fail :bad_fallback }
 }
 
+pub spec fn Design.is_sound(self) -> Bool {
+  @fallback.is_finite()
+    and (every action in @actions { action.is_valid() })
+    and every input in @inputs { input.is_sound() }
+}
+
+pub spec fn Input.is_sound(self) -> Bool {
+  every term in @terms { term.shape.is_valid() }
+}
+
 fn Input.check(self) fails DesignError {
+  claim if succeeds { @is_sound() }
+
   check_condition_name(@name)
   for term in @terms {
     check_condition_name(term.name)
