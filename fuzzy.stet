@@ -4,12 +4,24 @@ pub module
 
 must only panic explicitly
 
+import ./core/blending
+import ./core/controller
 import ./core/design
+import ./core/errors
+import ./core/rules
 import ./core/shapes
 
-pub type Shape = shapes.Shape
-pub type Term = design.Term
-pub type Input = design.Input
-pub type Action = design.Action
+// What an author declares.
 pub type Design = design.Design
+pub type Input = design.Input
+pub type Term = design.Term
+pub type Shape = shapes.Shape
+pub type Action = design.Action
 pub type DesignError = design.DesignError
+
+// What runs, and what it returns.
+pub type Controller = controller.Controller
+pub type Rule = rules.Rule
+pub type Decision = controller.Decision
+pub type Contribution = blending.Contribution
+pub type Error = errors.Error

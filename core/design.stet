@@ -54,7 +54,7 @@ pub DesignError is Shown {
 }
 
 // Checks all but the wording of the rules, which is checked as they're read.
-pub fn Design.check(self) fails DesignError {
+internal fn Design.check(self) fails DesignError {
   claim if succeeds { @is_sound() }
 
   for input in @inputs { input.check() }
@@ -65,13 +65,13 @@ pub fn Design.check(self) fails DesignError {
   if not @fallback.is_finite() { fail :bad_fallback }
 }
 
-pub spec fn Design.is_sound(self) -> Bool {
+internal spec fn Design.is_sound(self) -> Bool {
   @fallback.is_finite()
     and (every action in @actions { action.is_valid() })
     and every input in @inputs { input.is_sound() }
 }
 
-pub spec fn Input.is_sound(self) -> Bool {
+internal spec fn Input.is_sound(self) -> Bool {
   every term in @terms { term.shape.is_valid() }
 }
 
@@ -92,9 +92,11 @@ fn Action.check(self) fails DesignError {
   if not @is_valid() { fail :bad_range(@name) }
 }
 
-pub fn Action.is_valid(self) -> Bool { @low.is_finite() and @high.is_finite() and @allows(@start) }
+internal fn Action.is_valid(self) -> Bool {
+  @low.is_finite() and @high.is_finite() and @allows(@start)
+}
 
-pub fn Action.allows(self, output: F64) -> Bool { @low <= output <= @high }
+internal fn Action.allows(self, output: F64) -> Bool { @low <= output <= @high }
 
 // A rule is read word by word, so it could never match a name with any other spacing.
 fn check_name(name: Str) fails DesignError {

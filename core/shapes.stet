@@ -8,7 +8,7 @@ pub type Shape =
   | triangle(from: F64, peak: F64, to: F64)
   | trapezoid(from: F64, first_full: F64, last_full: F64, to: F64)
 
-pub fn Shape.is_valid(self) -> Bool {
+internal fn Shape.is_valid(self) -> Bool {
   match self {
     :low(a, b) | :high(a, b) => is_span(a, b)
     :triangle(a, b, c) => is_span(a, b) and is_span(b, c)
@@ -20,7 +20,7 @@ pub fn Shape.is_valid(self) -> Bool {
 fn is_span(from: F64, to: F64) -> Bool { from <= to and (to - from).is_finite() }
 
 // Returns how well a reading fits, from 0 (not at all) to 1 (fully).
-pub fn Shape.fit(self, reading: F64) -> F64 {
+internal fn Shape.fit(self, reading: F64) -> F64 {
   proved require @is_valid() and reading.is_finite()
 
   claim 0.0 <= result <= 1.0

@@ -1,0 +1,89 @@
+// Blends the rules that apply into one command, which is a weighted mean of their outputs.
+
+import ./conditions { are_met, are_sound, fit_all }
+import ./rules { Rule }
+
+// A rule that applies, by its position. `share` is its part of the total fit of all such rules.
+pub data ActiveRule { position: Size, fit: F64, share: F64 }
+
+pub fn find_active(rules: [Rule], readings: [F64]) -> List<ActiveRule> {
+  proved require every rule in rules { are_sound(rule.conditions, readings.size) }
+  proved require every reading in readings { reading.is_finite() }
+
+  claim belong_to(result, rules.size)
+  claim every position, rule in rules {
+    includes(result, position) == are_met(rule.conditions, readings)
+  }
+
+  var fits = List<(Size, F64)>(), total = 0.0
+  for position, rule in rules {
+    invariant total >= 0.0
+    invariant every (at, fit) in fits { at < position and 0.0 < fit <= 1.0 and fit <= total }
+    invariant every at in 0..position {
+      (any each in fits { each.0 == at }) == are_met(rules[at].conditions, readings)
+    }
+
+    fit = fit_all(rule.conditions, readings)
+    if fit > 0.0 {
+      fits.push((position, fit))
+      total += fit
+    }
+  }
+
+  fits.map(((position, fit)) => ActiveRule { position, fit, share: fit / total })
+}
+
+pub spec fn belong_to(active: [ActiveRule], rule_count: Int) -> Bool {
+  every each in active { each.position < rule_count and 0.0 <= each.share <= 1.0 }
+}
+
+pub spec fn includes(active: [ActiveRule], position: Int) -> Bool {
+  any each in active { each.position == position }
+}
+
+// What one rule put into a command.
+pub data Contribution {
+  rule: Text,
+  fit: F64,     // How well the rule applies, which is above 0 and at most 1.
+  share: F64,   // Its part of the total fit. A command's shares add up to 1.
+  output: F64,  // What the rule asks for.
+  amount: F64,  // share * output. A command is the sum of these.
+}
+
+pub fn contribution(rule: Rule, active: ActiveRule) -> Contribution {
+  Contribution {
+    rule: rule.sentence,
+    fit: active.fit,
+    share: active.share,
+    output: rule.output,
+    amount: active.share * rule.output,
+  }
+}
+
+// Returns none if no rule contributes.
+pub fn blend(contributions: [Contribution]) -> F64? {
+  proved require every each in contributions { each.output.is_finite() and each.amount.is_finite() }
+
+  claim (result is none) == contributions.is_empty()
+  claim if result is some(command) { is_between_outputs(command, contributions) }
+
+  first = try contributions.first()
+  var sum = 0.0, lowest = first.output, highest = first.output
+  for each in contributions {
+    invariant not sum.is_nan() and lowest <= highest
+    invariant any other in contributions { other.output == lowest }
+    invariant any other in contributions { other.output == highest }
+
+    sum += each.amount
+    lowest = min(lowest, each.output)
+    highest = max(highest, each.output)
+  }
+
+  // Rounding can take the sum just past every output, as when all of them are at the same limit.
+  sum.clamp(lowest, highest)
+}
+
+pub spec fn is_between_outputs(command: F64, contributions: [Contribution]) -> Bool {
+  (any each in contributions { each.output <= command })
+    and any each in contributions { command <= each.output }
+}

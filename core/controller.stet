@@ -1,0 +1,63 @@
+// A running controller, which turns readings into commands.
+
+import ./blending { Contribution, blend, contribution, find_active, is_between_outputs }
+import ./conditions { are_sound }
+import ./design { Design, DesignError, Input }
+import ./errors { Error }
+import ./readings { arrange }
+import ./rules { Rule }
+import ./sentences { read_sentence }
+
+pub data Decision {
+  command: F64,
+
+  // There's one for each rule that applies, in the order of the controller's rules.
+  contributions: List<Contribution>,
+}
+
+// Whether no rule applied, so that the command is the fallback.
+pub fn Decision.is_gap(self) -> Bool { @contributions.is_empty() }
+
+pub type Controller {
+  inputs: List<Input>,
+  fallback: F64,
+
+  // The design's rules, and then its locked ones.
+  pub readonly rules: List<Rule>,
+
+  // How many decisions have returned the fallback.
+  pub readonly gap_count: Int = 0,
+}
+  claim every rule in @rules { are_sound(rule.conditions, @inputs.size) }
+
+pub fn Controller.new(design: Design) -> Controller fails DesignError {
+  design.check()
+  var rules = List<Rule>()
+  for position, sentence in design.rules + design.locked_rules {
+    meaning = read_sentence(sentence, design)
+    rules.push(Rule(sentence, meaning.conditions, meaning.action, position >= design.rules.size))
+  }
+
+  Controller { inputs: design.inputs, fallback: design.fallback, rules }
+}
+
+// Returns the command for these readings. Each input needs one, as in [("room", 17.5)].
+pub fn Controller.decide(edit self, readings: [(Str, F64)]) -> Decision fails Error {
+  claim if fails { identical(self, old self) }
+  claim identical(@rules, old @rules)
+
+  claim if succeeds {
+    if result.is_gap() {
+      identical(result.command, @fallback) and @gap_count == old @gap_count + 1
+    } else {
+      is_between_outputs(result.command, result.contributions) and @gap_count == old @gap_count
+    }
+  }
+
+  values = arrange(readings, @inputs)
+  active = find_active(@rules, values)
+  contributions = active.map(each => contribution(@rules[each.position], each))
+  blended = blend(contributions)
+  if blended is none { @gap_count += 1 }
+  Decision { command: blended else @fallback, contributions }
+}

@@ -1,0 +1,18 @@
+// Why a running controller refuses a call.
+
+pub type Error =
+  | unknown_input(name: Text)
+  | missing_reading(input: Text)
+  | repeated_reading(input: Text)
+  | reading_not_finite(input: Text)
+
+pub Error is Shown {
+  fn text(self) -> Text {
+    match self {
+      :unknown_input(name) => "there's no input '{name}'"
+      :missing_reading(input) => "'{input}' has no reading"
+      :repeated_reading(input) => "'{input}' has more than one reading"
+      :reading_not_finite(input) => "the reading of '{input}' isn't finite"
+    }
+  }
+}
