@@ -6,6 +6,7 @@ must only panic explicitly
 
 import ./core/blending
 import ./core/controller
+import ./core/coverage
 import ./core/design
 import ./core/errors
 import ./core/rules
@@ -24,4 +25,5 @@ pub type Controller = controller.Controller
 pub type Rule = rules.Rule
 pub type Decision = controller.Decision
 pub type Contribution = blending.Contribution
+pub type Uncovered = coverage.Uncovered
 pub type Error = errors.Error

@@ -2,6 +2,7 @@
 
 import ./blending { Contribution, blend, contribution, find_active, is_between_outputs }
 import ./conditions { are_sound }
+import ./coverage { Uncovered, find_uncovered }
 import ./design { Design, DesignError, Input }
 import ./errors { Error }
 import ./readings { arrange }
@@ -13,6 +14,9 @@ pub data Decision {
 
   // There's one for each rule that applies, in the order of the controller's rules.
   contributions: List<Contribution>,
+
+  // Every reading if no rule applies, and otherwise each one that meets no condition of any rule.
+  uncovered: List<Uncovered>,
 }
 
 // Whether no rule applied, so that the command is the fallback.
@@ -28,6 +32,7 @@ pub type Controller {
   // How many decisions have returned the fallback.
   pub readonly gap_count: Int = 0,
 }
+  claim every input in @inputs { input.is_sound() }
   claim every rule in @rules { are_sound(rule.conditions, @inputs.size) }
 
 pub fn Controller.new(design: Design) -> Controller fails DesignError {
@@ -59,5 +64,6 @@ pub fn Controller.decide(edit self, readings: [(Str, F64)]) -> Decision fails Er
   contributions = active.map(each => contribution(@rules[each.position], each))
   blended = blend(contributions)
   if blended is none { @gap_count += 1 }
-  Decision { command: blended else @fallback, contributions }
+  uncovered = find_uncovered(@inputs, values, @rules, is_gap: blended is none)
+  Decision { command: blended else @fallback, contributions, uncovered }
 }
