@@ -1,0 +1,102 @@
+// Remembers which rules were active for as long as feedback can still be credited to them.
+
+import ./blending { ActiveRule }
+
+// These rules were in force from `since` until the next entry's time.
+type Entry { since: Duration, active: List<ActiveRule> }
+
+pub type History {
+  pub readonly delay: Duration,
+
+  // The latest time that has been given.
+  pub readonly now: Duration? = none,
+
+  // The rules that were in force one delay before `now`.
+  pub readonly due: List<ActiveRule> = [],
+
+  // The entries since then, oldest first.
+  waiting: Deque<Entry> = Deque(),
+}
+  claim every entry in @waiting { @now is some(now) and entry.since <= now }
+
+pub fn History.new(delay: Duration) -> History {
+  claim result.delay == delay and result.now is none
+  claim every time: Int { result.active_at(time).is_empty() }
+
+  History { delay }
+}
+
+pub fn History.is_past(self, time: Duration) -> Bool { @now is some(now) and time < now }
+
+// Moves on to `now`, and forgets what's too old to be credited from then on.
+pub fn History.advance(edit self, now: Duration) {
+  proved require not @is_past(now)
+
+  spec earlier = now.micros() - (old @delay).micros()
+
+  claim @now == now and @delay == old @delay
+  claim identical(@due, (old self).active_at(earlier))
+  claim every time: Int {
+    if time >= earlier { identical(@active_at(time), (old self).active_at(time)) }
+  }
+
+  @now = now
+  while @waiting.first() is some(oldest)
+      and oldest.since.micros() <= now.micros() - @delay.micros() {
+    invariant every time: Int {
+      if time >= earlier { identical(@active_at(time), (old self).active_at(time)) }
+    }
+
+    decreases @waiting.size
+
+    @due = @waiting.remove(0).active
+  }
+}
+
+// Notes that these rules are in force from `now` on.
+pub fn History.record(edit self, take active: List<ActiveRule>, now: Duration) {
+  proved require not @is_past(now)
+
+  claim @now == now and @delay == old @delay
+  claim every time: Int {
+    if time >= now.micros() {
+      identical(@active_at(time), old active)
+    } else if time >= now.micros() - @delay.micros() {
+      identical(@active_at(time), (old self).active_at(time))
+    }
+  }
+
+  @advance(now)
+  prove every time: Int {
+    identical(
+      in_force(@due, @waiting.items() + [Entry { since: now, active }], time),
+      if time >= now.micros() { active } else { @active_at(time) },
+    )
+  } by {
+    newest_takes_over(@due, @waiting.items(), Entry { since: now, active }, time)
+  }
+
+  @waiting.push_back(Entry { since: now, active })
+}
+
+// The rules in force at a time, in microseconds. It's only right as far back as one delay before
+// `now`.
+pub spec fn History.active_at(self, time: Int) -> [ActiveRule] {
+  in_force(@due, @waiting.items(), time)
+}
+
+spec fn in_force(before: [ActiveRule], entries: [Entry], time: Int) -> [ActiveRule] {
+  first = entries.first() else return before
+  if first.since.micros() > time { before } else { in_force(first.active, entries[1..], time) }
+}
+
+proof fn newest_takes_over(before: [ActiveRule], entries: [Entry], newest: Entry, time: Int) {
+  require every entry in entries { entry.since <= newest.since }
+
+  claim identical(
+    in_force(before, entries + [newest], time),
+    if time >= newest.since.micros() { newest.active } else { in_force(before, entries, time) },
+  )
+
+  if entries.first() is some(first) { newest_takes_over(first.active, entries[1..], newest, time) }
+}

@@ -1,0 +1,44 @@
+fn only(position: Size) -> List<ActiveRule> { [ActiveRule { position, fit: 1.0, share: 1.0 }] }
+
+fn History.due_at(edit self, now: Duration) -> List<Size> {
+  @advance(now)
+  @due.map(each => each.position)
+}
+
+test "rules are due from exactly one delay after they were recorded" {
+  var history = History(10s)
+  history.record(only(1), 0s)
+  history.record(only(2), 3s)
+  expect history.due_at(10s - 1us) == []
+  expect history.due_at(10s) == [1]
+  expect history.due_at(13s - 1us) == [1]
+  expect history.due_at(13s) == [2]
+  expect history.due_at(1000h) == [2]
+}
+
+test "of two records at one time, the later is the one in force" {
+  var history = History(10s)
+  history.record(only(1), 5s)
+  history.record(only(2), 5s)
+  expect history.due_at(15s) == [2]
+}
+
+test "with no delay, rules are due at once" {
+  var history = History(0s)
+  history.record(only(1), -5s)
+  expect history.due_at(-5s) == [1]
+}
+
+test "times at the ends of their range are compared exactly" {
+  longest = Duration.from_seconds(Int.max_value())
+  var history = History(longest)
+  history.record(only(1), -longest)
+  history.record(only(2), longest)
+  expect history.due_at(longest) == [1]
+}
+
+test "only one delay's worth is kept, even if there's never any feedback" {
+  var history = History(10s)
+  for second in 0..1000 { history.record(only(1), second * 1s) }
+  expect history.waiting.size == 10
+}
