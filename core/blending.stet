@@ -18,6 +18,10 @@ pub fn find_active(rules: [Rule], readings: [F64]) -> List<ActiveRule> {
   var fits = List<(Size, F64)>(), total = 0.0
   for position, rule in rules {
     invariant total >= 0.0
+    invariant every later in 0..fits.size {
+      every earlier in 0..later { fits[earlier].0 < fits[later].0 }
+    }
+
     invariant every (at, fit) in fits { at < position and 0.0 < fit <= 1.0 and fit <= total }
     invariant every at in 0..position {
       (any each in fits { each.0 == at }) == are_met(rules[at].conditions, readings)
@@ -33,8 +37,12 @@ pub fn find_active(rules: [Rule], readings: [F64]) -> List<ActiveRule> {
   fits.map(((position, fit)) => ActiveRule { position, fit, share: fit / total })
 }
 
+// Whether these are among that many rules, with none twice.
 pub spec fn belong_to(active: [ActiveRule], rule_count: Int) -> Bool {
-  every each in active { each.position < rule_count and 0.0 <= each.share <= 1.0 }
+  (every each in active { each.position < rule_count and 0.0 <= each.share <= 1.0 })
+    and every later in 0..active.size {
+      every earlier in 0..later { active[earlier].position < active[later].position }
+    }
 }
 
 pub spec fn includes(active: [ActiveRule], position: Int) -> Bool {

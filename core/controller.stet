@@ -1,10 +1,12 @@
-// A running controller, which turns readings into commands.
+// A running controller, which turns readings into commands and learns from errors.
 
-import ./blending { Contribution, blend, contribution, find_active, is_between_outputs }
+import ./blending { Contribution, belong_to, blend, contribution, find_active, is_between_outputs }
 import ./conditions { are_sound }
 import ./coverage { Uncovered, find_uncovered }
 import ./design { Design, DesignError, Input }
 import ./errors { Error }
+import ./history { History }
+import ./learning { are_credited, credit }
 import ./readings { arrange }
 import ./rules { Rule }
 import ./sentences { read_sentence }
@@ -25,6 +27,8 @@ pub fn Decision.is_gap(self) -> Bool { @contributions.is_empty() }
 pub type Controller {
   inputs: List<Input>,
   fallback: F64,
+  learning_rate: F64,
+  history: History,
 
   // The design's rules, and then its locked ones.
   pub readonly rules: List<Rule>,
@@ -34,6 +38,10 @@ pub type Controller {
 }
   claim every input in @inputs { input.is_sound() }
   claim every rule in @rules { are_sound(rule.conditions, @inputs.size) }
+  claim @learning_rate.is_finite() and @learning_rate >= 0.0 and @history.delay >= 0s
+  claim every time: Int {
+    if @history.recalls(time) { belong_to(@history.active_at(time), @rules.size) }
+  }
 
 pub fn Controller.new(design: Design) -> Controller fails DesignError {
   design.check()
@@ -43,11 +51,20 @@ pub fn Controller.new(design: Design) -> Controller fails DesignError {
     rules.push(Rule(sentence, meaning.conditions, meaning.action, position >= design.rules.size))
   }
 
-  Controller { inputs: design.inputs, fallback: design.fallback, rules }
+  Controller {
+    inputs: design.inputs,
+    fallback: design.fallback,
+    learning_rate: design.learning_rate,
+    history: History(design.response_delay),
+    rules,
+  }
 }
 
-// Returns the command for these readings. Each input needs one, as in [("room", 17.5)].
-pub fn Controller.decide(edit self, readings: [(Str, F64)]) -> Decision fails Error {
+// Returns the command for these readings. Each input needs one, as in [("room", 17.5)]. The
+// command is taken to be in force from `now` until the next one.
+//
+// `now` is the time since any fixed start, and can't go back from one call to the next.
+pub fn Controller.decide(edit self, readings: [(Str, F64)], now: Duration) -> Decision fails Error {
   claim if fails { identical(self, old self) }
   claim identical(@rules, old @rules)
 
@@ -59,11 +76,30 @@ pub fn Controller.decide(edit self, readings: [(Str, F64)]) -> Decision fails Er
     }
   }
 
+  if @history.is_past(now) { fail :time_went_back }
   values = arrange(readings, @inputs)
   active = find_active(@rules, values)
   contributions = active.map(each => contribution(@rules[each.position], each))
   blended = blend(contributions)
   if blended is none { @gap_count += 1 }
   uncovered = find_uncovered(@inputs, values, @rules, is_gap: blended is none)
+  @history.record(active, now)
   Decision { command: blended else @fallback, contributions, uncovered }
+}
+
+// Credits an error to the rules that were in force one response delay before `now`, and nudges
+// their outputs. A positive error means that the command should have been higher.
+pub fn Controller.learn(edit self, error: F64, now: Duration) fails Error {
+  spec credited = (old @history).active_at(now.micros() - (old @history).delay.micros())
+
+  claim fails == (not error.is_finite() or (old @history).is_past(now))
+  claim if fails { identical(self, old self) }
+  claim if succeeds {
+    are_credited(old @rules, @rules, credited, error, @learning_rate)
+  }
+
+  if @history.is_past(now) { fail :time_went_back }
+  if not error.is_finite() { fail :error_not_finite }
+  @history.advance(now)
+  credit(edit @rules, @history.due, error, @learning_rate)
 }

@@ -1,17 +1,15 @@
 import ./design { Action }
-import ./samples { chilly, comfortable, heating, overheated, recovering }
-
-fn at(room: F64, trend: F64) -> List<(Str, F64)> { [("room", room), ("trend", trend)] }
+import ./samples { at, chilly, comfortable, heating, overheated, recovering }
 
 test "a rule that applies alone gives its own output, however weakly it fits" {
   var heater = Controller(heating())
-  expect heater.decide(at(14.0, -2.0)).command == 80.0
-  expect heater.decide(at(10.001, -2.0)).command == 80.0
+  expect heater.decide(at(14.0, -2.0), 0s).command == 80.0
+  expect heater.decide(at(10.001, -2.0), 0s).command == 80.0
 }
 
 test "overlapping rules are blended by how well they apply" {
   var heater = Controller(heating())
-  decision = heater.decide(at(17.0, -2.0))
+  decision = heater.decide(at(17.0, -2.0), 0s)
   expect decision.command == 70.0 and not decision.is_gap() and heater.gap_count == 0
   expect decision.contributions == [
     Contribution { rule: chilly, fit: 0.75, share: 0.75, output: 80.0, amount: 60.0 },
@@ -21,7 +19,7 @@ test "overlapping rules are blended by how well they apply" {
 
 test "shares add up to 1 even when fits don't" {
   var heater = Controller(heating())
-  decision = heater.decide(at(18.0, -0.5))
+  decision = heater.decide(at(18.0, -0.5), 0s)
   expect decision.contributions.map(each => each.rule) == [chilly, recovering, comfortable]
   expect decision.contributions.all(each => each.fit == 0.5 and each.share == 1.0 / 3.0)
   expect decision.command.is_near(160.0 / 3.0, 1e-12)
@@ -29,7 +27,7 @@ test "shares add up to 1 even when fits don't" {
 
 test "a locked rule is blended like any other" {
   var heater = Controller(heating())
-  decision = heater.decide(at(23.0, 0.0))
+  decision = heater.decide(at(23.0, 0.0), 0s)
   expect decision.command == 10.0 and decision.contributions[1].rule == overheated
 }
 
@@ -42,36 +40,36 @@ test "rounding never takes a command past the rules' outputs" {
 
   var heater = Controller(design)
   for step in 0..400 {
-    expect heater.decide(at(16.0 + F64(step) / 100.0, -0.3)).command == output
+    expect heater.decide(at(16.0 + F64(step) / 100.0, -0.3), 0s).command == output
   }
 }
 
 test "when no rule applies, the fallback is returned and the gap is counted" {
   var heater = Controller(heating())
   for gaps in 1..=3 {
-    decision = heater.decide(at(10.0, -2.0))
+    decision = heater.decide(at(10.0, -2.0), 0s)
     expect decision.is_gap() and decision.command == 25.0 and heater.gap_count == gaps
-    expect heater.decide(at(20.0, 0.0)).command == 40.0 and heater.gap_count == gaps
+    expect heater.decide(at(20.0, 0.0), 0s).command == 40.0 and heater.gap_count == gaps
   }
 }
 
 test "with no rules, every decision is a gap" {
   var idle = Controller(Design { ..heating(), rules: [], locked_rules: [] })
-  expect idle.decide(at(20.0, 0.0)).command == 25.0 and idle.gap_count == 1
+  expect idle.decide(at(20.0, 0.0), 0s).command == 25.0 and idle.gap_count == 1
 }
 
 test "readings can come in any order" {
   var heater = Controller(heating())
-  expect heater.decide([("trend", -2.0), ("room", 17.0)]).command == 70.0
+  expect heater.decide([("trend", -2.0), ("room", 17.0)], 0s).command == 70.0
 }
 
 test "bad readings are refused, and aren't gaps" {
   var heater = Controller(heating())
-  expect heater.decide([("room", 17.0)]) fails :missing_reading("trend")
-  expect heater.decide([("room", 17.0), ("trned", 0.0)]) fails :unknown_input("trned")
-  expect heater.decide(at(17.0, 0.0) + [("room", 18.0)]) fails :repeated_reading("room")
-  expect heater.decide(at(F64.nan(), 0.0)) fails :reading_not_finite("room")
-  expect heater.decide(at(17.0, F64.infinity())) fails :reading_not_finite("trend")
+  expect heater.decide([("room", 17.0)], 0s) fails :missing_reading("trend")
+  expect heater.decide([("room", 17.0), ("trned", 0.0)], 0s) fails :unknown_input("trned")
+  expect heater.decide(at(17.0, 0.0) + [("room", 18.0)], 0s) fails :repeated_reading("room")
+  expect heater.decide(at(F64.nan(), 0.0), 0s) fails :reading_not_finite("room")
+  expect heater.decide(at(17.0, F64.infinity()), 0s) fails :reading_not_finite("trend")
   expect heater == Controller(heating())
 }
 

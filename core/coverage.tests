@@ -1,10 +1,10 @@
 import ./controller { Controller }
 import ./design { Design }
-import ./samples { chilly, comfortable, heating }
+import ./samples { at, chilly, comfortable, heating }
 
 fn uncovered_by(rules: [Text], room: F64, trend: F64) -> List<Uncovered> {
   var heater = Controller(Design { ..heating(), rules, locked_rules: [] })
-  heater.decide([("room", room), ("trend", trend)]).uncovered
+  heater.decide(at(room, trend), 0s).uncovered
 }
 
 test "nothing is uncovered when a rule has a condition for each reading" {

@@ -14,6 +14,12 @@ pub data Design {
 
   // The command when no rule applies.
   fallback: F64,
+
+  // How long a command takes to show in the error.
+  response_delay: Duration,
+
+  // How far one error of 1 moves the output of a rule that acted alone.
+  learning_rate: F64,
 }
 
 // Something that's measured, and the words for describing it.
@@ -31,6 +37,8 @@ pub type DesignError =
   | bad_shape(input: Text, term: Text)
   | bad_range(action: Text)
   | bad_fallback
+  | bad_response_delay
+  | bad_learning_rate
   | bad_sentence(rule: Text)
   | unknown_input(rule: Text, name: Text)
   | unknown_term(rule: Text, name: Text)
@@ -45,6 +53,8 @@ pub DesignError is Shown {
         "'{input} is {term}' needs points that go from low to high, a finite distance apart"
       :bad_range(action) => "'{action}' needs finite numbers, with low <= start <= high"
       :bad_fallback => "the fallback has to be finite"
+      :bad_response_delay => "the response delay can't be negative"
+      :bad_learning_rate => "the learning rate has to be finite, and can't be negative"
       :bad_sentence(rule) => "'{rule}' isn't of the form 'if INPUT is TERM and ... then ACTION'"
       :unknown_input(rule, name) => "there's no input '{name}', in '{rule}'"
       :unknown_term(rule, name) => "its input has no term '{name}', in '{rule}'"
@@ -63,10 +73,15 @@ internal fn Design.check(self) fails DesignError {
   check_distinct(@actions.map(action => action.name))
   check_distinct(@rules + @locked_rules)
   if not @fallback.is_finite() { fail :bad_fallback }
+  if @response_delay < 0s { fail :bad_response_delay }
+  if not (@learning_rate.is_finite() and @learning_rate >= 0.0) { fail :bad_learning_rate }
 }
 
 internal spec fn Design.is_sound(self) -> Bool {
   @fallback.is_finite()
+    and @response_delay >= 0s
+    and @learning_rate.is_finite()
+    and @learning_rate >= 0.0
     and (every action in @actions { action.is_valid() })
     and every input in @inputs { input.is_sound() }
 }

@@ -66,3 +66,14 @@ test "the fallback has to be finite" {
   design = Design { ..heating(), fallback: each(F64.nan(), F64.infinity()) }
   expect design.check() fails :bad_fallback
 }
+
+test "the response delay can be zero, but not negative" {
+  Design { ..heating(), response_delay: 0s }.check()
+  expect Design { ..heating(), response_delay: -1us }.check() fails :bad_response_delay
+}
+
+test "the learning rate can be zero, but not negative or infinite" {
+  Design { ..heating(), learning_rate: 0.0 }.check()
+  design = Design { ..heating(), learning_rate: each(-0.1, F64.nan(), F64.infinity()) }
+  expect design.check() fails :bad_learning_rate
+}

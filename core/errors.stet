@@ -5,6 +5,8 @@ pub type Error =
   | missing_reading(input: Text)
   | repeated_reading(input: Text)
   | reading_not_finite(input: Text)
+  | error_not_finite
+  | time_went_back
 
 pub Error is Shown {
   fn text(self) -> Text {
@@ -13,6 +15,8 @@ pub Error is Shown {
       :missing_reading(input) => "'{input}' has no reading"
       :repeated_reading(input) => "'{input}' has more than one reading"
       :reading_not_finite(input) => "the reading of '{input}' isn't finite"
+      :error_not_finite => "the error isn't finite"
+      :time_went_back => "the time is earlier than one that was given before"
     }
   }
 }

@@ -79,8 +79,12 @@ pub fn History.record(edit self, take active: List<ActiveRule>, now: Duration) {
   @waiting.push_back(Entry { since: now, active })
 }
 
-// The rules in force at a time, in microseconds. It's only right as far back as one delay before
-// `now`.
+// Whether a time, in microseconds, is recent enough that feedback may yet be credited to it.
+pub spec fn History.recalls(self, time: Int) -> Bool {
+  if @now is some(now) { time >= now.micros() - @delay.micros() } else { true }
+}
+
+// The rules in force at a time that the history recalls.
 pub spec fn History.active_at(self, time: Int) -> [ActiveRule] {
   in_force(@due, @waiting.items(), time)
 }

@@ -23,3 +23,30 @@ internal fn Rule.new(
 
   Rule { sentence, conditions, output: action.start, action, is_locked }
 }
+
+// Moves the output by `amount`, or as far as its range allows.
+internal fn Rule.nudge(edit self, amount: F64) {
+  proved require not amount.is_nan()
+
+  claim @is_declared_as(old self) and @is_nudged(old self, amount)
+
+  if not @is_locked {
+    @output = (@output + amount).clamp(@action.low, @action.high)
+  }
+}
+
+internal spec fn Rule.is_nudged(self, before: Rule, amount: F64) -> Bool {
+  wanted = before.output + amount
+  if before.is_locked { return identical(self, before) }
+  if wanted > before.action.high { return @output == before.action.high }
+  if wanted < before.action.low { return @output == before.action.low }
+  @output == wanted
+}
+
+// Whether the two differ in nothing but their outputs.
+internal spec fn Rule.is_declared_as(self, other: Rule) -> Bool {
+  @sentence == other.sentence
+    and identical(@conditions, other.conditions)
+    and identical(@action, other.action)
+    and @is_locked == other.is_locked
+}

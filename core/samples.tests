@@ -29,5 +29,9 @@ pub fn heating() -> Design {
     rules: [chilly, recovering, comfortable],
     locked_rules: [overheated],
     fallback: 25.0,
+    response_delay: 10s,
+    learning_rate: 2.0,
   }
 }
+
+pub fn at(room: F64, trend: F64) -> List<(Str, F64)> { [("room", room), ("trend", trend)] }

@@ -1,0 +1,37 @@
+// Shares an error out among the rules that are credited with it.
+
+import ./blending { ActiveRule, belong_to, includes }
+import ./rules { Rule }
+
+// Each rule moves in proportion to its share of the command, which is a step of gradient descent.
+// A locked rule's share isn't passed on to the others.
+pub fn credit(edit rules: List<Rule>, active: [ActiveRule], error: F64, rate: F64) {
+  proved require belong_to(active, rules.size) and error.is_finite() and rate.is_finite()
+
+  claim are_credited(old rules, rules, active, error, rate)
+
+  for done, each in active {
+    invariant are_credited(old rules, rules, active[..done], error, rate)
+
+    rules[each.position].nudge(rate * each.share * error)
+  }
+}
+
+// Whether the active rules have been nudged, and no others.
+pub spec fn are_credited(
+  before: [Rule],
+  after: [Rule],
+  active: [ActiveRule],
+  error: F64,
+  rate: F64,
+) -> Bool {
+  after.size == before.size
+    and (every position, rule in after { rule.is_declared_as(before[position]) })
+    and (every position, rule in after {
+      includes(active, position) or identical(rule, before[position])
+    })
+    and every each in active {
+      each.position < after.size
+        and after[each.position].is_nudged(before[each.position], rate * each.share * error)
+    }
+}
