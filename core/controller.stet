@@ -103,3 +103,15 @@ pub fn Controller.learn(edit self, error: F64, now: Duration) fails Error {
   @history.advance(now)
   credit(edit @rules, @history.due, error, @learning_rate)
 }
+
+// Says that from `now` until the next decision, the controller's command isn't being followed, as
+// under manual control or with a dead sensor. No rule is credited with errors from that stretch.
+pub fn Controller.pause(edit self, now: Duration) fails Error {
+  claim fails == (old @history).is_past(now)
+  claim if fails { identical(self, old self) }
+  claim identical(self, Controller { ..old self, history: @history })
+  claim if succeeds { @history.has_recorded(old @history, [], now) }
+
+  if @history.is_past(now) { fail :time_went_back }
+  @history.record([], now)
+}

@@ -57,14 +57,7 @@ pub fn History.advance(edit self, now: Duration) {
 pub fn History.record(edit self, take active: List<ActiveRule>, now: Duration) {
   proved require not @is_past(now)
 
-  claim @now == now and @delay == old @delay
-  claim every time: Int {
-    if time >= now.micros() {
-      identical(@active_at(time), old active)
-    } else if time >= now.micros() - @delay.micros() {
-      identical(@active_at(time), (old self).active_at(time))
-    }
-  }
+  claim @has_recorded(old self, old active, now)
 
   @advance(now)
   prove every time: Int {
@@ -77,6 +70,23 @@ pub fn History.record(edit self, take active: List<ActiveRule>, now: Duration) {
   }
 
   @waiting.push_back(Entry { since: now, active })
+}
+
+// Whether these rules are in force from `now` on, and the past is as it was.
+pub spec fn History.has_recorded(
+  self,
+  before: History,
+  active: [ActiveRule],
+  now: Duration,
+) -> Bool {
+  @now == now and @delay == before.delay and every time: Int {
+    if @recalls(time) {
+      identical(
+        @active_at(time),
+        if time >= now.micros() { active } else { before.active_at(time) },
+      )
+    }
+  }
 }
 
 // Whether a time, in microseconds, is recent enough that feedback may yet be credited to it.

@@ -76,3 +76,20 @@ test "a bad error or a time that goes back is refused, and changes nothing" {
   expect heater.decide(at(5.0, 0.0), 19s) fails :time_went_back
   expect heater == before
 }
+
+test "errors from a pause are credited to nobody, but those from before and after it are" {
+  var heater = Controller(heating())
+  _ = heater.decide(at(14.0, -2.0), 0s)
+  heater.pause(5s)
+  heater.learn(1.0, 14s)
+  expect outputs(heater) == [82.0, 40.0, 40.0, 0.0]
+
+  _ = heater.decide(at(20.0, 0.0), 14s)
+  heater.learn(1.0, 15s)
+  heater.learn(1.0, 23s)
+  expect outputs(heater) == [82.0, 40.0, 40.0, 0.0]
+
+  heater.learn(1.0, 24s)
+  expect outputs(heater) == [82.0, 40.0, 42.0, 0.0] and heater.gap_count == 0
+  expect heater.pause(23s) fails :time_went_back
+}
