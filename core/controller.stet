@@ -8,6 +8,7 @@ import ./errors { Error }
 import ./history { History }
 import ./learning { are_credited, credit }
 import ./readings { arrange }
+import ./restoring { free_outputs, restore_outputs }
 import ./rules { Rule }
 import ./sentences { read_sentence }
 
@@ -114,4 +115,15 @@ pub fn Controller.pause(edit self, now: Duration) fails Error {
 
   if @history.is_past(now) { fail :time_went_back }
   @history.record([], now)
+}
+
+// Returns the output of each rule that isn't locked, by its sentence, for the caller to save.
+pub fn Controller.learned(self) -> Map<Text, F64> { free_outputs(@rules) }
+
+// Sets the outputs of the rules that are named, and leaves the rest. If any is unknown, locked or
+// out of range, as it may be when the design has been edited, then none is set.
+pub fn Controller.restore(edit self, outputs: Map<Text, F64>) fails Error {
+  claim if fails { identical(self, old self) }
+
+  restore_outputs(edit @rules, outputs)
 }

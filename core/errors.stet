@@ -7,6 +7,9 @@ pub type Error =
   | reading_not_finite(input: Text)
   | error_not_finite
   | time_went_back
+  | unknown_rule(rule: Text)
+  | locked_rule(rule: Text)
+  | out_of_range(rule: Text)
 
 pub Error is Shown {
   fn text(self) -> Text {
@@ -17,6 +20,9 @@ pub Error is Shown {
       :reading_not_finite(input) => "the reading of '{input}' isn't finite"
       :error_not_finite => "the error isn't finite"
       :time_went_back => "the time is earlier than one that was given before"
+      :unknown_rule(rule) => "there's no rule '{rule}'"
+      :locked_rule(rule) => "'{rule}' is locked"
+      :out_of_range(rule) => "the output for '{rule}' is outside its action's range"
     }
   }
 }

@@ -35,6 +35,12 @@ internal fn Rule.nudge(edit self, amount: F64) {
   }
 }
 
+internal fn Rule.set_output(edit self, output: F64) {
+  proved require not @is_locked and @action.allows(output)
+
+  @output = output
+}
+
 internal spec fn Rule.is_nudged(self, before: Rule, amount: F64) -> Bool {
   wanted = before.output + amount
   if before.is_locked { return identical(self, before) }
@@ -49,4 +55,9 @@ internal spec fn Rule.is_declared_as(self, other: Rule) -> Bool {
     and identical(@conditions, other.conditions)
     and identical(@action, other.action)
     and @is_locked == other.is_locked
+}
+
+internal spec fn are_declared_alike(before: [Rule], after: [Rule]) -> Bool {
+  after.size == before.size
+    and every position, rule in after { rule.is_declared_as(before[position]) }
 }
