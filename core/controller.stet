@@ -1,15 +1,17 @@
 // A running controller, which turns readings into commands and learns from errors.
 
-import ./blending { Contribution, belong_to, blend, contribution, find_active, is_between_outputs }
-import ./conditions { are_sound }
+import ./blending {
+  Contribution, belong_to, blend, contribution, find_active, includes, is_between_outputs,
+}
+import ./conditions { are_met, are_sound }
 import ./coverage { Uncovered, find_uncovered }
 import ./design { Design, DesignError, Input }
 import ./errors { Error }
 import ./history { History }
 import ./learning { are_credited, credit }
-import ./readings { arrange }
-import ./restoring { free_outputs, restore_outputs }
-import ./rules { Rule }
+import ./readings { are_complete, arrange, values_of }
+import ./restoring { are_restored, free_outputs, restore_outputs }
+import ./rules { Rule, are_declared_alike }
 import ./sentences { read_sentence }
 
 pub data Decision {
@@ -43,8 +45,11 @@ pub type Controller {
   claim every time: Int {
     if @history.recalls(time) { belong_to(@history.active_at(time), @rules.size) }
   }
+  claim every pub method { @has_design_of(old self) }
 
 pub fn Controller.new(design: Design) -> Controller fails DesignError {
+  claim if succeeds { result.is_built_from(design) }
+
   design.check()
   var rules = List<Rule>()
   for position, sentence in design.rules + design.locked_rules {
@@ -66,8 +71,37 @@ pub fn Controller.new(design: Design) -> Controller fails DesignError {
 //
 // `now` is the time since any fixed start, and can't go back from one call to the next.
 pub fn Controller.decide(edit self, readings: [(Str, F64)], now: Duration) -> Decision fails Error {
+  claim succeeds == (are_complete(readings, @inputs) and not (old @history).is_past(now))
   claim if fails { identical(self, old self) }
   claim identical(@rules, old @rules)
+
+  // Later feedback will find just the rules that apply.
+  claim if succeeds {
+    @history.has_recorded(old @history, @history.active_at(now.micros()), now)
+  }
+
+  claim if succeeds {
+    every position in 0..@rules.size {
+      @was_active(position, now.micros()) == @applies(position, readings)
+    }
+  }
+
+  // The contributions are those of the rules that apply.
+  claim if succeeds {
+    every position, rule in @rules {
+      if @applies(position, readings) {
+        any each in result.contributions { each.rule == rule.sentence }
+      }
+    }
+  }
+
+  claim if succeeds {
+    every each in result.contributions {
+      any position, rule in @rules {
+        @applies(position, readings) and each.rule == rule.sentence and each.output == rule.output
+      }
+    }
+  }
 
   claim if succeeds {
     if result.is_gap() {
@@ -99,6 +133,12 @@ pub fn Controller.learn(edit self, error: F64, now: Duration) fails Error {
     are_credited(old @rules, @rules, credited, error, @learning_rate)
   }
 
+  // No rule is ever pushed the wrong way.
+  claim every position, before in old @rules {
+    (if error >= 0.0 { @rules[position].output >= before.output })
+      and if error <= 0.0 { @rules[position].output <= before.output }
+  }
+
   if @history.is_past(now) { fail :time_went_back }
   if not error.is_finite() { fail :error_not_finite }
   @history.advance(now)
@@ -124,6 +164,44 @@ pub fn Controller.learned(self) -> Map<Text, F64> { free_outputs(@rules) }
 // out of range, as it may be when the design has been edited, then none is set.
 pub fn Controller.restore(edit self, outputs: Map<Text, F64>) fails Error {
   claim if fails { identical(self, old self) }
+  claim if succeeds { are_restored(old @rules, @rules, outputs) }
 
   restore_outputs(edit @rules, outputs)
+}
+
+// The claims above and in proved.stet are written in these terms.
+
+pub spec fn Controller.applies(self, position: Int, readings: [(Str, F64)]) -> Bool {
+  @rules.get(position) is some(rule) and are_met(rule.conditions, values_of(readings, @inputs))
+}
+
+pub spec fn Controller.response_delay(self) -> Duration { @history.delay }
+
+pub spec fn Controller.recalls(self, time: Int) -> Bool { @history.recalls(time) }
+
+pub spec fn Controller.was_active(self, position: Int, time: Int) -> Bool {
+  includes(@history.active_at(time), position)
+}
+
+pub spec fn Controller.has_design_of(self, other: Controller) -> Bool {
+  identical(@inputs, other.inputs)
+    and identical(@fallback, other.fallback)
+    and identical(@learning_rate, other.learning_rate)
+    and @history.delay == other.history.delay
+    and are_declared_alike(other.rules, @rules)
+}
+
+spec fn Controller.is_built_from(self, design: Design) -> Bool {
+  identical(@inputs, design.inputs)
+    and identical(@fallback, design.fallback)
+    and identical(@learning_rate, design.learning_rate)
+    and @history.delay == design.response_delay
+    and @gap_count == 0
+    and (every time: Int { @history.active_at(time).is_empty() })
+    and @rules.map(rule => rule.sentence) == design.rules + design.locked_rules
+    and every position, rule in @rules {
+      rule.is_locked == (position >= design.rules.size)
+        and identical(rule.output, rule.action.start)
+        and any action in design.actions { identical(action, rule.action) }
+    }
 }

@@ -5,8 +5,10 @@ import ./errors { Error }
 
 // Returns each input's reading, in the order of the inputs.
 pub fn arrange(readings: [(Str, F64)], inputs: [Input]) -> List<F64> fails Error {
+  claim succeeds == are_complete(readings, inputs)
+  claim if succeeds { identical(result, values_of(readings, inputs)) }
   claim if succeeds {
-    result.size == inputs.size and every value in result { value.is_finite() }
+    every value in result { value.is_finite() }
   }
 
   for (name, _) in readings {
@@ -23,4 +25,27 @@ fn reading_of(input: Str, readings: [(Str, F64)]) -> F64 fails Error {
   if readings.count(((name, _)) => name == input) > 1 { fail :repeated_reading(input) }
   if not value.is_finite() { fail :reading_not_finite(input) }
   value
+}
+
+// Whether there's one finite reading for each input, and no others.
+pub spec fn are_complete(readings: [(Str, F64)], inputs: [Input]) -> Bool {
+  (every reading in readings {
+    any input in inputs { input.name == reading.0 }
+  })
+    and every input in inputs {
+      readings.count(((name, _)) => name == input.name) == 1
+        and value_of(readings, input.name).is_finite()
+    }
+}
+
+pub spec fn values_of(readings: [(Str, F64)], inputs: [Input]) -> [F64] {
+  inputs.map(input => value_of(readings, input.name))
+}
+
+spec fn value_of(readings: [(Str, F64)], input: Str) -> F64 {
+  if readings.first_where(((name, _)) => name == input) is some((_, value)) {
+    value
+  } else {
+    F64.nan()
+  }
 }

@@ -15,6 +15,7 @@ pub fn free_outputs(rules: [Rule]) -> Map<Text, F64> {
 pub fn restore_outputs(edit rules: List<Rule>, outputs: Map<Text, F64>) fails Error {
   claim if fails { identical(rules, old rules) }
   claim are_declared_alike(old rules, rules)
+  claim if succeeds { are_restored(old rules, rules, outputs) }
 
   sentences = Set.of(rules.map(rule => rule.sentence))
   for sentence, _ in outputs {
@@ -29,5 +30,11 @@ pub fn restore_outputs(edit rules: List<Rule>, outputs: Map<Text, F64>) fails Er
 
   for edit rule in rules {
     if outputs.get(rule.sentence) is some(output) { rule.set_output(output) }
+  }
+}
+
+pub spec fn are_restored(before: [Rule], after: [Rule], outputs: Map<Text, F64>) -> Bool {
+  after.size == before.size and every position, rule in after {
+    identical(rule.output, outputs.get(rule.sentence) else before[position].output)
   }
 }

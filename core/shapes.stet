@@ -24,12 +24,31 @@ internal fn Shape.fit(self, reading: F64) -> F64 {
   proved require @is_valid() and reading.is_finite()
 
   claim 0.0 <= result <= 1.0
+  claim if @excludes(reading) { result == 0.0 }
+  claim if @peaks_at(reading) { result == 1.0 }
 
   match self {
     :low(full, gone) => fade_out(reading, full, gone)
     :high(from, full) => fade_in(reading, from, full)
     :triangle(a, b, c) => min(fade_in(reading, a, b), fade_out(reading, b, c))
     :trapezoid(a, b, c, d) => min(fade_in(reading, a, b), fade_out(reading, c, d))
+  }
+}
+
+spec fn Shape.excludes(self, reading: F64) -> Bool {
+  match self {
+    :low(_, gone) => reading > gone
+    :high(from, _) => reading < from
+    :triangle(from, _, to) | :trapezoid(from, _, _, to) => reading < from or reading > to
+  }
+}
+
+spec fn Shape.peaks_at(self, reading: F64) -> Bool {
+  match self {
+    :low(full, _) => reading <= full
+    :high(_, full) => reading >= full
+    :triangle(_, peak, _) => reading == peak
+    :trapezoid(_, first_full, last_full, _) => first_full <= reading <= last_full
   }
 }
 
