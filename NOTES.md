@@ -12,3 +12,14 @@
 4. When no rule applies, I get my fallback, and the gap is counted once.
 5. A command never goes beyond what the rules that apply ask for, and their contributions add up to it.
 6. A call that's refused changes nothing.
+
+## Other rules
+- Only the rules that apply are listed in a decision's contributions. The rest contributed nothing.
+- A decision stays in force until the next decision or pause, however long that is. Of two at the same time, the later call counts.
+- An error is credited to nobody if one delay earlier there was a gap, a pause or no decision yet. That isn't a failure.
+- A locked rule's share of an error isn't passed on to the other rules.
+- A reading that's exactly on a term's sharp edge fits it fully.
+- Names are case-sensitive. Those of inputs and terms can't have the words "is", "and" or "then".
+- If an input has a term such as "not hot", a rule with those words means that term, and not the opposite of "hot".
+- The same sentence can't be declared twice. It's the rule's name, so rewording a rule makes `restore` refuse its saved output until the caller drops or renames that entry.
+- `restore` sets all of the outputs that it's given or none, and refuses one that's for a locked rule or out of range. The gap count and recent decisions aren't saved.

@@ -1,3 +1,84 @@
 # fuzzy
 
-A Stet package for controllers that are written as overlapping rules, and tuned by feedback.
+A Stet package for controllers that are written as overlapping rules in your own terms, and tuned by feedback within limits that you set. It blends the rules by how well each applies. When you report an error, it nudges the rules that were in force one response delay earlier. It uses no clock, files or network.
+
+Add it to a program with `stet add PATH/TO/THIS/FOLDER local/fuzzy`.
+
+```stet
+import local/fuzzy { Action, Controller, Design, Input, Term }
+
+fn main() {
+  var heater = Controller(Design {
+    inputs: [
+      Input {
+        name: "room",
+        terms: [
+          Term { name: "rather cold", shape: :trapezoid(10.0, 12.0, 16.0, 20.0) },
+          Term { name: "fine", shape: :triangle(16.0, 20.0, 24.0) },
+          Term { name: "hot", shape: :high(20.0, 24.0) },
+        ],
+      },
+      Input { name: "trend", terms: [Term { name: "cooling", shape: :low(-1.0, 0.0) }] },
+    ],
+    actions: [
+      Action { name: "heat a lot", start: 80.0, low: 60.0, high: 100.0 },
+      Action { name: "heat a little", start: 40.0, low: 10.0, high: 60.0 },
+      Action { name: "stop", start: 0.0, low: 0.0, high: 0.0 },
+    ],
+    rules: [
+      "if room is rather cold and trend is cooling then heat a lot",
+      "if room is fine then heat a little",
+    ],
+    locked_rules: ["if room is hot then stop"],
+    fallback: 25.0,
+    response_delay: 10m,
+    learning_rate: 2.0,
+  })
+
+  decision = heater.decide([("room", 17.0), ("trend", -2.0)], now: 0m)
+  Console.print("{decision.command}")  // 70, of which one rule gave 60 and the other 10.
+  for part in decision.contributions { Console.print("{part.amount} from: {part.rule}") }
+
+  // Ten minutes later the room is 4 degrees too cold, so those two rules asked for too little.
+  heater.learn(error: 4.0, now: 10m)
+  Console.print("{heater.rules.map(rule => rule.output)}")  // [86, 42, 0]
+
+  // Nobody wrote a rule for a cold room that's warming up.
+  gap = heater.decide([("room", 14.0), ("trend", 0.5)], now: 10m)
+  Console.print("{gap.command}, after {heater.gap_count} gap")  // 25, after 1 gap
+  for each in gap.uncovered { Console.print("{each.input} = {each.reading} {each.terms}") }
+}
+```
+
+The demo tunes a simulated room from 2 degrees off its target to 0.3. Build it with `stet build demo/main.stet -o tmp/demo`, and run `tmp/demo`.
+
+## Writing rules
+- **A term** is a range with soft edges: `:low(full, gone)`, `:high(from, full)`, `:triangle(from, peak, to)` or `:trapezoid(from, first_full, last_full, to)`. A reading fits it by 0 to 1.
+- **A rule** is `if INPUT is [not] TERM and … then ACTION`, and fits as well as its weakest condition. For "or", write two rules.
+- **An action** says where a rule's output starts, and the range that it may learn within. Rules that name the same action each learn their own output.
+- **A command** is the mean of the rules' outputs, weighted by their fits. A locked rule is blended too, so it isn't a safety cut-off unless the other rules' terms have ended where it applies.
+
+## Running it
+| Call | What it does |
+|-|-|
+| `Controller(design)` | Checks the design, and fails with a `DesignError` that names the mistake. |
+| `decide(readings, now)` | Returns the `command`, the `contributions` of the rules that apply, and the readings that are `uncovered`. If no rule applies, the command is the fallback, `is_gap()` is true and `gap_count` goes up. |
+| `learn(error, now)` | Finds the last decision at or before `now - response_delay`, and moves each of its rules by `learning_rate * share * error`, as far as its range allows. |
+| `pause(now)` | Says that commands aren't being followed until the next decision, so that no rule is blamed for that stretch. Call it for manual control, or when `decide` refuses a dead sensor's reading. |
+| `learned()`, `restore(outputs)` | Give and take a Map from each free rule's sentence to its output, which you can save as JSON. |
+
+`now` is the time since any fixed start, such as `Clock.monotonic() - started`, and can't go back. An error is positive when the command should have been higher, which is target minus measured for a heater, and the reverse for a cooler.
+
+Each call of `learn` is one nudge, so if you call it twice as often, halve the rate. Start with a low one, since a rate that's too high for the delay makes the loop swing. A rule that only ever sees errors of one sign will creep to the end of its range, so choose ends that you could live with.
+
+A controller keeps one delay's worth of decisions. With 16,807 rules over five inputs, a decision and its feedback take about 0.14 ms.
+
+## What's proved
+- Feedback changes no rule but those that applied in the decision that was in force one response delay earlier, whatever was called in between. It moves each of those by the amount above, and never against the error.
+- A locked rule keeps its starting output for ever.
+- Every output stays within its action's range, and is never NaN, whatever is learned or restored.
+- When no rule applies, the command is the fallback and the gap count goes up by one. Otherwise the count stays, the contributions name just the rules that apply, and the command lies between their lowest and highest outputs.
+- `decide` and `learn` refuse just bad readings, errors that aren't finite, and times that go back. A call that's refused changes nothing.
+- A term fits fully at its top, and not at all outside its range.
+
+These are only tested, by examples and against a plain model: that a sentence is read as the right conditions and action, the fits along a term's slopes, the sizes of the shares, that the contributions add up to the command (apart from rounding), and which readings are called uncovered. Examples alone test which designs and saved outputs are refused, and what `learned` returns. Nothing shows that learning will settle on your plant. The tests show that it helps on two simulated problems.
