@@ -47,7 +47,9 @@ pub type DesignError =
 pub DesignError is Shown {
   fn text(self) -> Text {
     match self {
-      :bad_name(name) => "'{name}' can't be used in a rule: a name is words with one space between, and only an action's may include 'is', 'and' or 'then'"
+      :bad_name(name) =>
+        "'{name}' can't be used in a rule: a name is words with one space between, "
+          + "and only an action's may include 'is', 'and' or 'then'"
       :duplicate(name) => "'{name}' is declared twice"
       :bad_shape(input, term) =>
         "'{input} is {term}' needs points that go from low to high, a finite distance apart"

@@ -26,7 +26,12 @@ pub fn History.new(delay: Duration) -> History {
   History { delay }
 }
 
-pub fn History.is_past(self, time: Duration) -> Bool { @now is some(now) and time < now }
+pub fn History.is_past(self, time: Duration) -> Bool {
+  // A time may be repeated, since a decision and some feedback often come together.
+  claim result == (@now is some(now) and now.micros() - time.micros() >= 1)
+
+  @now is some(now) and time < now
+}
 
 // Moves on to `now`, and forgets what's too old to be credited from then on.
 pub fn History.advance(edit self, now: Duration) {
