@@ -5,7 +5,7 @@ import ./blending {
 }
 import ./conditions { are_met, are_sound }
 import ./coverage { Uncovered, find_uncovered }
-import ./design { Design, DesignError, Input }
+import ./design { Design, DesignError, Input, are_worded_differently }
 import ./errors { Error }
 import ./history { History }
 import ./learning { are_credited, credit }
@@ -41,6 +41,7 @@ pub type Controller {
 }
   claim every input in @inputs { input.is_sound() }
   claim every rule in @rules { are_sound(rule.conditions, @inputs.size) }
+  claim @rules.all_distinct(rule => rule.sentence)
   claim @learning_rate.is_finite() and @learning_rate >= 0.0 and @history.delay >= 0s
   claim every time: Int {
     if @history.recalls(time) { belong_to(@history.active_at(time), @rules.size) }
@@ -49,6 +50,7 @@ pub type Controller {
 
 pub fn Controller.new(design: Design) -> Controller fails DesignError {
   claim if succeeds { result.is_built_from(design) }
+  claim if succeeds { are_worded_differently(design.rules + design.locked_rules) }
 
   design.check()
   var rules = List<Rule>()

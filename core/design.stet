@@ -68,12 +68,13 @@ pub DesignError is Shown {
 // Checks all but the wording of the rules, which is checked as they're read.
 internal fn Design.check(self) fails DesignError {
   claim if succeeds { @is_sound() }
+  claim if succeeds { are_worded_differently(@rules + @locked_rules) }
 
   for input in @inputs { input.check() }
   for action in @actions { action.check() }
   check_distinct(@inputs.map(input => input.name))
   check_distinct(@actions.map(action => action.name))
-  check_distinct(@rules + @locked_rules)
+  check_distinct((@rules + @locked_rules).map(sentence => single_spaced(sentence)))
   if not @fallback.is_finite() { fail :bad_fallback }
   if @response_delay < 0s { fail :bad_response_delay }
   if not (@learning_rate.is_finite() and @learning_rate >= 0.0) { fail :bad_learning_rate }
@@ -86,6 +87,10 @@ internal spec fn Design.is_sound(self) -> Bool {
     and @learning_rate >= 0.0
     and (every action in @actions { action.is_valid() })
     and every input in @inputs { input.is_sound() }
+}
+
+internal spec fn are_worded_differently(sentences: [Text]) -> Bool {
+  sentences.all_distinct(sentence => sentence.bytes.word_list())
 }
 
 internal spec fn Input.is_sound(self) -> Bool {
@@ -115,9 +120,12 @@ internal fn Action.is_valid(self) -> Bool {
 
 internal fn Action.allows(self, output: F64) -> Bool { @low <= output <= @high }
 
+// Returns the words with one space between them, which is how a sentence is read.
+internal fn single_spaced(text: Str) -> Text { text.words().list().join(" ") }
+
 // A rule is read word by word, so it could never match a name with any other spacing.
 fn check_name(name: Str) fails DesignError {
-  if name.is_empty() or name.words().list().join(" ") != name { fail :bad_name(name) }
+  if name.is_empty() or single_spaced(name) != name { fail :bad_name(name) }
 }
 
 // These words divide a rule into its parts, so a name with one of them could be read two ways.
@@ -127,6 +135,8 @@ fn check_condition_name(name: Str) fails DesignError {
 }
 
 fn check_distinct(names: [Text]) fails DesignError {
+  claim succeeds == names.all_distinct(name => name)
+
   var seen = Set<Text>()
   for name in names {
     if not seen.add(name) { fail :duplicate(name) }

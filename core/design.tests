@@ -36,6 +36,16 @@ test "a rule can't be both locked and free" {
   expect Design { ..heating(), locked_rules: [chilly] }.check() fails :duplicate(_)
 }
 
+test "spacing doesn't make a sentence into another" {
+  plain = "if room is hot then stop heating"
+  spaced =
+    each("{plain} ", " {plain}", "if room  is hot then stop heating", plain.replace(" ", "\t"))
+  sentences: List<Text> = if each(true, false) { [plain, spaced] } else { [spaced, plain] }
+  free = each(0..=2)
+  design = Design { ..heating(), rules: sentences[..free], locked_rules: sentences[free..] }
+  expect design.check() fails :duplicate(refused) and refused == plain
+}
+
 test "two inputs may use the same word" {
   var design = heating()
   design.inputs[1].terms[0].name = "fine"

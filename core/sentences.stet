@@ -1,7 +1,7 @@
 // Reads a rule of the form "if INPUT is [not] TERM and ... then ACTION".
 
 import ./conditions { Condition, are_sound }
-import ./design { Action, Design, DesignError, Input }
+import ./design { Action, Design, DesignError, Input, single_spaced }
 
 pub data Meaning { conditions: List<Condition>, action: Action }
 
@@ -13,7 +13,7 @@ pub fn read_sentence(sentence: Str, design: Design) -> Meaning fails DesignError
     any action in design.actions { identical(action, result.action) }
   }
 
-  words = sentence.words().list().join(" ")
+  words = single_spaced(sentence)
   after_if = words.strip_prefix("if ") else fail :bad_sentence(sentence)
   (clauses, some(name)) = after_if.cut_text(" then ") else fail :bad_sentence(sentence)
 
