@@ -11,6 +11,7 @@ pub fn Condition.fit(self, reading: F64) -> F64 {
   claim 0.0 <= result <= 1.0
   claim (result > 0.0)
     == if @is_negated { @shape.fit(reading) < 1.0 } else { @shape.fit(reading) > 0.0 }
+  claim result == if @is_negated { 1.0 - @shape.fit(reading) } else { @shape.fit(reading) }
 
   fit = @shape.fit(reading)
   if @is_negated { 1.0 - fit } else { fit }
@@ -23,6 +24,7 @@ pub fn fit_all(conditions: [Condition], readings: [F64]) -> F64 {
 
   claim 0.0 <= result <= 1.0
   claim (result > 0.0) == are_met(conditions, readings)
+  claim is_weakest_fit(result, conditions, readings)
 
   var weakest = 1.0
   for condition in conditions {
@@ -43,9 +45,15 @@ pub spec fn are_met(conditions: [Condition], readings: [F64]) -> Bool {
   every condition in conditions { condition.is_met(readings) }
 }
 
-pub spec fn Condition.is_met(self, readings: [F64]) -> Bool {
-  readings.get(@input) is some(reading)
-    and reading.is_finite()
-    and @shape.is_valid()
-    and @fit(reading) > 0.0
+pub spec fn Condition.is_met(self, readings: [F64]) -> Bool { @fit_to(readings) > 0.0 }
+
+// Whether no condition fits worse than this, and one fits just as well, unless it's a full fit.
+pub spec fn is_weakest_fit(fit: F64, conditions: [Condition], readings: [F64]) -> Bool {
+  (every condition in conditions { fit <= condition.fit_to(readings) })
+    and (fit == 1.0 or any condition in conditions { fit == condition.fit_to(readings) })
+}
+
+spec fn Condition.fit_to(self, readings: [F64]) -> F64 {
+  reading = readings.get(@input) else return 0.0
+  if reading.is_finite() and @shape.is_valid() { @fit(reading) } else { 0.0 }
 }

@@ -12,6 +12,14 @@ test "a rule applies as well as its weakest condition" {
   expect fit_of(chilly, 17.0, 0.0) == 0.0
 }
 
+test "the weakest condition can be anywhere in a long rule" {
+  weakest = each(0..6)
+  conditions =
+    List.filled_by(6, input => Condition { input, shape: :high(0.0, 4.0), is_negated: false })
+  readings = List.filled_by(6, input => if input == weakest { 1.0 } else { 3.0 })
+  expect fit_all(conditions, readings) == 0.25
+}
+
 test "`not` fits as well as the term doesn't" {
   expect fit_of(recovering, 14.0, -0.25) == 0.75
   expect fit_of(recovering, 14.0, -1.0) == 0.0

@@ -26,6 +26,13 @@ internal fn Shape.fit(self, reading: F64) -> F64 {
   claim 0.0 <= result <= 1.0
   claim if @excludes(reading) { result == 0.0 }
   claim if @peaks_at(reading) { result == 1.0 }
+  claim if @rise_at(reading) is some((foot, top)) { result == (reading - foot) / (top - foot) }
+  claim if @fall_at(reading) is some((top, foot)) { result == (foot - reading) / (foot - top) }
+
+  // That leaves just the foot of a slope.
+  claim if not @peaks_at(reading) and @rise_at(reading) is none and @fall_at(reading) is none {
+    result == 0.0
+  }
 
   match self {
     :low(full, gone) => fade_out(reading, full, gone)
@@ -50,6 +57,18 @@ spec fn Shape.peaks_at(self, reading: F64) -> Bool {
     :triangle(_, peak, _) => reading == peak
     :trapezoid(_, first_full, last_full, _) => first_full <= reading <= last_full
   }
+}
+
+// The ends of the shape's rising slope, if the reading is strictly between them.
+spec fn Shape.rise_at(self, reading: F64) -> (F64, F64)? {
+  (:high(foot, top) | :triangle(foot, top, _) | :trapezoid(foot, top, _, _)) = self else return none
+  if foot < reading < top { (foot, top) } else { none }
+}
+
+// The same for its falling slope.
+spec fn Shape.fall_at(self, reading: F64) -> (F64, F64)? {
+  (:low(top, foot) | :triangle(_, top, foot) | :trapezoid(_, _, top, foot)) = self else return none
+  if top < reading < foot { (top, foot) } else { none }
 }
 
 fn fade_in(reading: F64, from: F64, full: F64) -> F64 {
