@@ -1,7 +1,8 @@
 // Blends the rules that apply into one command, which is a weighted mean of their outputs.
 
-import ./conditions { are_met, are_sound, fit_all }
+import ./conditions { are_met, are_sound, fit_all, is_weakest_fit }
 import ./rules { Rule }
+import ./sums { equal_terms }
 
 // A rule that applies, by its position. `share` is its part of the total fit of all such rules.
 pub data ActiveRule { position: Size, fit: F64, share: F64 }
@@ -15,14 +16,23 @@ pub fn find_active(rules: [Rule], readings: [F64]) -> List<ActiveRule> {
     includes(result, position) == are_met(rule.conditions, readings)
   }
 
+  claim every each in result {
+    0.0 < each.fit <= 1.0 and is_weakest_fit(each.fit, rules[each.position].conditions, readings)
+  }
+
+  claim every each in result {
+    identical(each.share, each.fit / result.sum(other => other.fit))
+  }
+
   var fits = List<(Size, F64)>(), total = 0.0
   for position, rule in rules {
-    invariant total >= 0.0
+    invariant total >= 0.0 and identical(total, fits.sum(each => each.1))
     invariant every later in 0..fits.size {
       every earlier in 0..later { fits[earlier].0 < fits[later].0 }
     }
 
     invariant every (at, fit) in fits { at < position and 0.0 < fit <= 1.0 and fit <= total }
+    invariant every (at, fit) in fits { is_weakest_fit(fit, rules[at].conditions, readings) }
     invariant every at in 0..position {
       (any each in fits { each.0 == at }) == are_met(rules[at].conditions, readings)
     }
@@ -34,7 +44,9 @@ pub fn find_active(rules: [Rule], readings: [F64]) -> List<ActiveRule> {
     }
   }
 
-  fits.map(((position, fit)) => ActiveRule { position, fit, share: fit / total })
+  active = fits.map(((position, fit)) => ActiveRule { position, fit, share: fit / total })
+  proof equal_terms(active, fits, each => each.fit, each => each.1)
+  active
 }
 
 // Whether these are among that many rules, with none twice.
@@ -65,6 +77,30 @@ pub fn contribution(rule: Rule, active: ActiveRule) -> Contribution {
     share: active.share,
     output: rule.output,
     amount: active.share * rule.output,
+  }
+}
+
+// Whether there's a contribution for each active rule, with its fit, its share and its output.
+pub spec fn are_made_by(
+  contributions: [Contribution],
+  active: [ActiveRule],
+  rules: [Rule],
+) -> Bool {
+  contributions.size == active.size and every at, each in contributions {
+    rules.get(active[at].position) is some(rule)
+      and each.rule == rule.sentence
+      and identical(each.output, rule.output)
+      and identical(each.fit, active[at].fit)
+      and identical(each.share, active[at].share)
+  }
+}
+
+// Whether each share is its fit's part of the total, and each amount is that part of its output.
+pub spec fn are_weighted_by_fit(contributions: [Contribution]) -> Bool {
+  every each in contributions {
+    0.0 < each.fit <= 1.0
+      and identical(each.share, each.fit / contributions.sum(other => other.fit))
+      and identical(each.amount, each.share * each.output)
   }
 }
 

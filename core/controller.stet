@@ -1,9 +1,10 @@
 // A running controller, which turns readings into commands and learns from errors.
 
 import ./blending {
-  Contribution, belong_to, blend, contribution, find_active, includes, is_between_outputs,
+  Contribution, are_made_by, are_weighted_by_fit, belong_to, blend, contribution, find_active,
+  includes, is_between_outputs,
 }
-import ./conditions { are_met, are_sound }
+import ./conditions { are_met, are_sound, is_weakest_fit }
 import ./coverage { Uncovered, find_uncovered }
 import ./design { Design, DesignError, Input, are_worded_differently }
 import ./errors { Error }
@@ -13,6 +14,7 @@ import ./readings { are_complete, arrange, values_of }
 import ./restoring { are_restored, free_outputs, restore_outputs }
 import ./rules { Rule, are_declared_alike }
 import ./sentences { read_sentence }
+import ./sums { equal_terms }
 
 pub data Decision {
   command: F64,
@@ -105,6 +107,19 @@ pub fn Controller.decide(edit self, readings: [(Str, F64)], now: Duration) -> De
     }
   }
 
+  // Each rule is weighted by its weakest condition, and feedback will go by the same shares.
+  claim if succeeds {
+    every each in @history.active_at(now.micros()) {
+      is_weakest_fit(each.fit, @rules[each.position].conditions, values_of(readings, @inputs))
+    }
+  }
+
+  claim if succeeds {
+    are_made_by(result.contributions, @history.active_at(now.micros()), @rules)
+  }
+
+  claim if succeeds { are_weighted_by_fit(result.contributions) }
+
   claim if succeeds {
     if result.is_gap() {
       identical(result.command, @fallback) and @gap_count == old @gap_count + 1
@@ -117,6 +132,7 @@ pub fn Controller.decide(edit self, readings: [(Str, F64)], now: Duration) -> De
   values = arrange(readings, @inputs)
   active = find_active(@rules, values)
   contributions = active.map(each => contribution(@rules[each.position], each))
+  proof equal_terms(contributions, active, each => each.fit, each => each.fit)
   blended = blend(contributions)
   if blended is none { @gap_count += 1 }
   uncovered = find_uncovered(@inputs, values, @rules, is_gap: blended is none)
