@@ -110,11 +110,14 @@ pub fn blend(contributions: [Contribution]) -> F64? {
 
   claim (result is none) == contributions.is_empty()
   claim if result is some(command) { is_between_outputs(command, contributions) }
+  claim if result is some(command) { is_clamped_sum(command, contributions) }
 
   first = try contributions.first()
   var sum = 0.0, lowest = first.output, highest = first.output
-  for each in contributions {
+  for done, each in contributions {
     invariant not sum.is_nan() and lowest <= highest
+    invariant identical(sum, contributions[..done].sum(other => other.amount))
+    invariant every other in contributions[..done] { lowest <= other.output <= highest }
     invariant any other in contributions { other.output == lowest }
     invariant any other in contributions { other.output == highest }
 
@@ -130,4 +133,13 @@ pub fn blend(contributions: [Contribution]) -> F64? {
 pub spec fn is_between_outputs(command: F64, contributions: [Contribution]) -> Bool {
   (any each in contributions { each.output <= command })
     and any each in contributions { command <= each.output }
+}
+
+// Whether the command is the sum of the amounts, or else is an output at the end that the sum
+// passed.
+pub spec fn is_clamped_sum(command: F64, contributions: [Contribution]) -> Bool {
+  sum = contributions.sum(each => each.amount)
+  command == sum
+    or (command < sum and every each in contributions { each.output <= command })
+    or (command > sum and every each in contributions { each.output >= command })
 }

@@ -2,7 +2,7 @@
 
 import ./blending {
   Contribution, are_made_by, are_weighted_by_fit, belong_to, blend, contribution, find_active,
-  includes, is_between_outputs,
+  includes, is_between_outputs, is_clamped_sum,
 }
 import ./conditions { are_met, are_sound, is_weakest_fit }
 import ./coverage { Uncovered, find_uncovered }
@@ -12,6 +12,7 @@ import ./history { History }
 import ./learning { are_credited, credit }
 import ./readings { are_complete, arrange, values_of }
 import ./restoring { are_restored, free_outputs, restore_outputs }
+import ./rounding { amounts_add_up, amounts_make_command, shares_add_up, shares_make_one }
 import ./rules { Rule, are_declared_alike }
 import ./sentences { read_sentence }
 import ./sums { equal_terms }
@@ -120,6 +121,13 @@ pub fn Controller.decide(edit self, readings: [(Str, F64)], now: Duration) -> De
 
   claim if succeeds { are_weighted_by_fit(result.contributions) }
 
+  // The contributions add up to the command, apart from rounding.
+  claim if succeeds and not result.is_gap() { is_clamped_sum(result.command, result.contributions) }
+  claim if succeeds { shares_add_up(result.contributions) }
+  claim if succeeds {
+    every scale: F64 { amounts_add_up(result.contributions, result.command, scale) }
+  }
+
   claim if succeeds {
     if result.is_gap() {
       identical(result.command, @fallback) and @gap_count == old @gap_count + 1
@@ -134,6 +142,11 @@ pub fn Controller.decide(edit self, readings: [(Str, F64)], now: Duration) -> De
   contributions = active.map(each => contribution(@rules[each.position], each))
   proof equal_terms(contributions, active, each => each.fit, each => each.fit)
   blended = blend(contributions)
+  proof shares_make_one(contributions)
+  prove every scale: F64 { amounts_add_up(contributions, blended else @fallback, scale) } by {
+    if blended is some(command) { amounts_make_command(contributions, command, scale) }
+  }
+
   if blended is none { @gap_count += 1 }
   uncovered = find_uncovered(@inputs, values, @rules, is_gap: blended is none)
   @history.record(active, now)

@@ -1,4 +1,4 @@
-import ./design { Action }
+import ./design { Action, Term }
 import ./samples { at, chilly, comfortable, heating, overheated, recovering }
 
 test "a rule that applies alone gives its own output, however weakly it fits" {
@@ -42,6 +42,34 @@ test "rounding never takes a command past the rules' outputs" {
   for step in 0..400 {
     expect heater.decide(at(16.0 + F64(step) / 100.0, -0.3), 0s).command == output
   }
+}
+
+// The proof of this stops at sizes of 1e-30 and 1e30.
+test "contributions add up however tiny the fits, and however tiny or huge the outputs" {
+  unit = each(1e-300, 1e-40, 1.0, 1e40, 1e300)
+  faintness = each(1.0, 1e40, 1e300, 5e307)
+  names: List<Text> = ["a", "b", "c"]
+  terms =
+    List.filled_by(3, at => Term { name: names[at], shape: :high(0.0, F64(at + 1) * faintness) })
+  outputs = [7.0 * unit, -3.0 * unit, 5.0 * unit]
+  var controller = Controller(Design {
+    ..heating(),
+    inputs: [Input { name: "x", terms }],
+    actions: List.filled_by(3, at => Action {
+      name: names[at],
+      start: outputs[at],
+      low: outputs[at],
+      high: outputs[at],
+    }),
+    rules: names.map(name => "if x is {name} then {name}"),
+    locked_rules: [],
+  })
+
+  // The fits are as 6 to 3 to 2.
+  decision = controller.decide([("x", 1.0)], 0s)
+  expect (decision.command / unit).is_near(43.0 / 11.0, 1e-13)
+  expect (decision.contributions.sum(part => part.amount) / unit).is_near(43.0 / 11.0, 1e-13)
+  expect decision.contributions.sum(part => part.share).is_near(1.0, 1e-14)
 }
 
 test "when no rule applies, the fallback is returned and the gap is counted" {
