@@ -1,6 +1,7 @@
 // Laws about several calls. This file is only here for its proofs, and users can't import it.
 
 import ./core/controller { Controller }
+import ./core/design { Design }
 
 pub type Call = decide(List<(Text, F64)>) | learn(F64) | pause | restore(Map<Text, F64>)
 
@@ -47,6 +48,23 @@ pub fn feedback_spares_idle_rules(
         or identical(controller.rules[position], before[position])
     },
   )
+}
+
+// Whatever a controller has been through, a new one of the same design accepts all that it has
+// learned, and then has the very same rules.
+pub fn learning_survives_a_restart(design: Design, calls: [TimedCall]) -> ProofOnly<Bool> {
+  claim result
+
+  var restarted = Controller(design) catch _ { return proof_only(true) }
+  var controller = copy restarted
+  for each in calls {
+    invariant controller.has_design_of(restarted)
+
+    make_call(edit controller, each) catch _ {}
+  }
+
+  restarted.restore(controller.learned()) catch _ { return proof_only(false) }
+  proof_only(identical(restarted.rules, controller.rules))
 }
 
 fn make_call(edit controller: Controller, each: TimedCall) {

@@ -11,7 +11,7 @@ import ./errors { Error }
 import ./history { History }
 import ./learning { are_credited, credit }
 import ./readings { are_complete, arrange, values_of }
-import ./restoring { are_restored, free_outputs, restore_outputs }
+import ./restoring { are_free_outputs, are_restored, can_restore, free_outputs, restore_outputs }
 import ./rounding { amounts_add_up, amounts_make_command, shares_add_up, shares_make_one }
 import ./rules { Rule, are_declared_alike }
 import ./sentences { read_sentence }
@@ -50,6 +50,7 @@ pub type Controller {
     if @history.recalls(time) { belong_to(@history.active_at(time), @rules.size) }
   }
   claim every pub method { @has_design_of(old self) }
+  claim every pub method except [decide] { @gap_count == old @gap_count }
 
 pub fn Controller.new(design: Design) -> Controller fails DesignError {
   claim if succeeds { result.is_built_from(design) }
@@ -189,12 +190,18 @@ pub fn Controller.pause(edit self, now: Duration) fails Error {
 }
 
 // Returns the output of each rule that isn't locked, by its sentence, for the caller to save.
-pub fn Controller.learned(self) -> Map<Text, F64> { free_outputs(@rules) }
+pub fn Controller.learned(self) -> Map<Text, F64> {
+  claim are_free_outputs(result, @rules)
+
+  free_outputs(@rules)
+}
 
 // Sets the outputs of the rules that are named, and leaves the rest. If any is unknown, locked or
 // out of range, as it may be when the design has been edited, then none is set.
 pub fn Controller.restore(edit self, outputs: Map<Text, F64>) fails Error {
+  claim succeeds == can_restore(old @rules, outputs)
   claim if fails { identical(self, old self) }
+  claim identical(self, Controller { ..old self, rules: @rules })
   claim if succeeds { are_restored(old @rules, @rules, outputs) }
 
   restore_outputs(edit @rules, outputs)

@@ -4,6 +4,10 @@ import ./errors { Error }
 import ./rules { Rule, are_declared_alike }
 
 pub fn free_outputs(rules: [Rule]) -> Map<Text, F64> {
+  proved require rules.all_distinct(rule => rule.sentence)
+
+  claim are_free_outputs(result, rules)
+
   var outputs = Map<Text, F64>()
   for rule in rules {
     if not rule.is_locked { outputs[rule.sentence] = rule.output }
@@ -12,7 +16,19 @@ pub fn free_outputs(rules: [Rule]) -> Map<Text, F64> {
   outputs
 }
 
+// Whether these are the outputs of all of the rules that aren't locked, and nothing else.
+pub spec fn are_free_outputs(outputs: Map<Text, F64>, rules: [Rule]) -> Bool {
+  (every rule in rules {
+    rule.is_locked
+      or (outputs.get(rule.sentence) is some(output) and identical(output, rule.output))
+  })
+    and every sentence, _ in outputs {
+      any rule in rules { rule.sentence == sentence and not rule.is_locked }
+    }
+}
+
 pub fn restore_outputs(edit rules: List<Rule>, outputs: Map<Text, F64>) fails Error {
+  claim succeeds == can_restore(old rules, outputs)
   claim if fails { identical(rules, old rules) }
   claim are_declared_alike(old rules, rules)
   claim if succeeds { are_restored(old rules, rules, outputs) }
@@ -31,6 +47,18 @@ pub fn restore_outputs(edit rules: List<Rule>, outputs: Map<Text, F64>) fails Er
   for edit rule in rules {
     if outputs.get(rule.sentence) is some(output) { rule.set_output(output) }
   }
+}
+
+// Whether each output is for a rule that isn't locked, and is in its range, ends included.
+pub spec fn can_restore(rules: [Rule], outputs: Map<Text, F64>) -> Bool {
+  (every sentence, _ in outputs {
+    any rule in rules { rule.sentence == sentence }
+  })
+    and every rule in rules {
+      if outputs.get(rule.sentence) is some(output) {
+        not rule.is_locked and rule.action.low <= output <= rule.action.high
+      }
+    }
 }
 
 pub spec fn are_restored(before: [Rule], after: [Rule], outputs: Map<Text, F64>) -> Bool {

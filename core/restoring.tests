@@ -1,6 +1,6 @@
 import json
 import ./controller { Controller }
-import ./samples { at, chilly, comfortable, heating, overheated }
+import ./samples { at, chilly, comfortable, heating, overheated, recovering }
 
 test "what's been learned goes through JSON into a new controller" {
   var first = Controller(heating()), second = Controller(heating())
@@ -10,6 +10,38 @@ test "what's been learned goes through JSON into a new controller" {
 
   second.restore(json.decode<Map<Text, F64>>(json.encode(first.learned())))
   expect first.rules == second.rules
+}
+
+test "outputs that have learned their way to either end of their ranges can be restored" {
+  (error, ends) = each((-1000.0, [60.0, 40.0, 10.0, 0.0]), (1000.0, [100.0, 40.0, 60.0, 0.0]))
+  var first = Controller(heating()), second = Controller(heating())
+  _ = first.decide(at(17.0, -2.0), 0s)
+  first.learn(error, 10s)
+  second.restore(first.learned())
+  expect second.rules.map(rule => rule.output) == ends
+}
+
+test "every free rule is saved, so restoring undoes all that was learned since" {
+  var heater = Controller(heating())
+  saved = heater.learned()
+  expect saved == Map.of_pairs([(chilly, 80.0), (recovering, 40.0), (comfortable, 40.0)])
+
+  _ = heater.decide(at(17.0, -2.0), 0s)
+  heater.learn(4.0, 10s)
+  heater.restore(saved)
+  expect heater.rules == Controller(heating()).rules
+}
+
+test "restoring keeps the gap count, the time, and the decisions that await feedback" {
+  var heater = Controller(heating())
+  _ = heater.decide(at(5.0, 0.0), 0s)
+  _ = heater.decide(at(20.0, 0.0), 1s)
+  heater.restore(Map.of_pairs([(comfortable, 50.0)]))
+  expect heater.gap_count == 1
+  expect heater.pause(0s) fails :time_went_back
+
+  heater.learn(1.0, 11s)
+  expect heater.learned().get(comfortable) == 52.0
 }
 
 test "rules that aren't named keep their outputs" {
