@@ -7,9 +7,9 @@ pub type Call = decide(List<(Text, F64)>) | learn(F64) | pause | restore(Map<Tex
 
 pub data TimedCall { call: Call, now: Duration }
 
-// A rule that didn't apply to a decision's readings is untouched by the feedback on that decision,
-// whatever else was called while the feedback was on its way.
-pub fn feedback_spares_idle_rules(
+// The feedback on a decision leaves alone each rule that didn't apply to its readings, and moves
+// the others by the shares that it returned, whatever else was called while that was on its way.
+pub fn feedback_follows_its_decision(
   edit controller: Controller,
   readings: [(Str, F64)],
   decided: Duration,
@@ -27,27 +27,34 @@ pub fn feedback_spares_idle_rules(
 
   claim if succeeds { result }
 
-  _ = controller.decide(readings, decided)
+  decision = controller.decide(readings, decided)
   spec after_decision = controller
+  prove every part in decision.contributions { controller.will_credit(part, earlier) }
   for each in meanwhile {
     invariant controller.has_design_of(after_decision)
-    invariant if controller.recalls(earlier) {
-      every position in 0..controller.rules.size {
-        controller.was_active(position, earlier) == after_decision.was_active(position, earlier)
-      }
-    }
+    invariant if controller.recalls(earlier) { controller.recalls_as(after_decision, earlier) }
 
     make_call(edit controller, each) catch _ {}
   }
 
   spec before = controller.rules
+  prove if controller.recalls(earlier) {
+    every part in decision.contributions { controller.will_credit(part, earlier) }
+  }
+
   controller.learn(error, now)
-  proof_only(
-    every position in 0..before.size {
-      (old controller).applies(position, readings)
-        or identical(controller.rules[position], before[position])
-    },
-  )
+  spec spares_idle_rules = every position in 0..before.size {
+    (old controller).applies(position, readings)
+      or identical(controller.rules[position], before[position])
+  }
+
+  spec moves_by_shares = every part in decision.contributions {
+    controller.has_credited(before, part, error)
+  }
+
+  prove spares_idle_rules
+  prove moves_by_shares
+  proof_only(spares_idle_rules and moves_by_shares)
 }
 
 // Whatever a controller has been through, a new one of the same design accepts all that it has

@@ -165,6 +165,15 @@ pub fn Controller.learn(edit self, error: F64, now: Duration) fails Error {
     are_credited(old @rules, @rules, credited, error, @learning_rate)
   }
 
+  // Time moves on, and no decision that could still be credited is forgotten.
+  claim if succeeds {
+    @history.now == now and every time: Int {
+      if @recalls(time) {
+        identical(@history.active_at(time), (old @history).active_at(time))
+      }
+    }
+  }
+
   // No rule is ever pushed the wrong way.
   claim every position, before in old @rules {
     (if error >= 0.0 { @rules[position].output >= before.output })
@@ -221,6 +230,27 @@ pub spec fn Controller.was_active(self, position: Int, time: Int) -> Bool {
   includes(@history.active_at(time), position)
 }
 
+pub spec fn Controller.recalls_as(self, other: Controller, time: Int) -> Bool {
+  identical(@history.active_at(time), other.history.active_at(time))
+}
+
+// Whether feedback for this time will go by a contribution's share, for the rule that made it.
+pub spec fn Controller.will_credit(self, part: Contribution, time: Int) -> Bool {
+  any each in @history.active_at(time) {
+    @rules.get(each.position) is some(rule)
+      and rule.sentence == part.rule
+      and identical(each.share, part.share)
+  }
+}
+
+// Whether the rule that made a contribution has since been nudged by its share of an error.
+pub spec fn Controller.has_credited(self, before: [Rule], part: Contribution, error: F64) -> Bool {
+  before.size == @rules.size and any position, rule in @rules {
+    rule.sentence == part.rule
+      and rule.is_nudged(before[position], @learning_rate * part.share * error)
+  }
+}
+
 pub spec fn Controller.has_design_of(self, other: Controller) -> Bool {
   identical(@inputs, other.inputs)
     and identical(@fallback, other.fallback)
@@ -235,6 +265,7 @@ spec fn Controller.is_built_from(self, design: Design) -> Bool {
     and identical(@learning_rate, design.learning_rate)
     and @history.delay == design.response_delay
     and @gap_count == 0
+    and @history.now is none
     and (every time: Int { @history.active_at(time).is_empty() })
     and @rules.map(rule => rule.sentence) == design.rules + design.locked_rules
     and every position, rule in @rules {
