@@ -5,7 +5,7 @@ import ./blending {
   includes, is_between_outputs, is_clamped_sum,
 }
 import ./conditions { are_met, are_sound, is_weakest_fit }
-import ./coverage { Uncovered, find_uncovered }
+import ./coverage { Uncovered, are_uncovered, find_uncovered }
 import ./design { Design, DesignError, Input, are_worded_differently }
 import ./errors { Error }
 import ./history { History }
@@ -135,6 +135,10 @@ pub fn Controller.decide(edit self, readings: [(Str, F64)], now: Duration) -> De
     } else {
       is_between_outputs(result.command, result.contributions) and @gap_count == old @gap_count
     }
+  }
+
+  claim if succeeds {
+    are_uncovered(result.uncovered, @inputs, values_of(readings, @inputs), @rules, result.is_gap())
   }
 
   if @history.is_past(now) { fail :time_went_back }

@@ -20,10 +20,14 @@ pub fn find_uncovered(
   proved require every input in inputs { input.is_sound() }
   proved require every rule in rules { are_sound(rule.conditions, inputs.size) }
 
+  claim are_uncovered(result, inputs, readings, rules, is_gap)
+
   var uncovered = List<Uncovered>()
   for position, input in inputs {
+    invariant are_uncovered(uncovered, inputs[..position], readings, rules, is_gap)
+
     reading = readings[position]
-    if is_gap or not rules.any(rule => has_condition_for(rule, position, reading)) {
+    if is_gap or not has_condition_for(position, readings, rules) {
       uncovered.push(Uncovered { input: input.name, reading, terms: fitting_terms(input, reading) })
     }
   }
@@ -31,11 +35,51 @@ pub fn find_uncovered(
   uncovered
 }
 
-fn has_condition_for(rule: Rule, input: Size, reading: F64) -> Bool {
-  proved require reading.is_finite()
-  proved require every condition in rule.conditions { condition.shape.is_valid() }
+// Whether the list has just the readings that nothing covers, each under its input's name.
+pub spec fn are_uncovered(
+  listed: [Uncovered],
+  inputs: [Input],
+  readings: [F64],
+  rules: [Rule],
+  is_gap: Bool,
+) -> Bool {
+  inputs.size <= readings.size
+    and (every position, input in inputs {
+      if is_gap or not is_covered(position, readings, rules) {
+        any each in listed {
+          each.input == input.name and identical(each.reading, readings[position])
+        }
+      }
+    })
+    and every each in listed {
+      any position, input in inputs {
+        each.input == input.name
+          and identical(each.reading, readings[position])
+          and (is_gap or not is_covered(position, readings, rules))
+      }
+    }
+}
 
-  rule.conditions.any(condition => condition.input == input and condition.fit(reading) > 0.0)
+spec fn is_covered(input: Int, readings: [F64], rules: [Rule]) -> Bool {
+  any rule in rules {
+    any condition in rule.conditions { condition.input == input and condition.is_met(readings) }
+  }
+}
+
+fn has_condition_for(input: Size, readings: [F64], rules: [Rule]) -> Bool {
+  proved require input < readings.size and readings[input].is_finite()
+  proved require every rule in rules { are_sound(rule.conditions, readings.size) }
+
+  claim result == is_covered(input, readings, rules)
+
+  reading = readings[input]
+  for rule in rules {
+    for condition in rule.conditions {
+      if condition.input == input and condition.fit(reading) > 0.0 { return true }
+    }
+  }
+
+  false
 }
 
 fn fitting_terms(input: Input, reading: F64) -> List<Text> {
