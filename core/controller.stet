@@ -14,7 +14,7 @@ import ./readings { are_complete, arrange, values_of }
 import ./restoring { are_free_outputs, are_restored, can_restore, free_outputs, restore_outputs }
 import ./rounding { amounts_add_up, amounts_make_command, shares_add_up, shares_make_one }
 import ./rules { Rule, are_declared_alike }
-import ./sentences { read_sentence }
+import ./sentences { read_sentence, says }
 import ./sums { equal_terms }
 
 pub data Decision {
@@ -275,6 +275,7 @@ spec fn Controller.is_built_from(self, design: Design) -> Bool {
     and every position, rule in @rules {
       rule.is_locked == (position >= design.rules.size)
         and identical(rule.output, rule.action.start)
+        and says(rule.sentence, rule.conditions, rule.action, design.inputs)
         and any action in design.actions { identical(action, rule.action) }
     }
 }

@@ -13,22 +13,60 @@ pub fn read_sentence(sentence: Str, design: Design) -> Meaning fails DesignError
     any action in design.actions { identical(action, result.action) }
   }
 
+  claim if succeeds {
+    says(sentence, result.conditions, result.action, design.inputs)
+  }
+
   words = single_spaced(sentence)
   after_if = words.strip_prefix("if ") else fail :bad_sentence(sentence)
   (clauses, some(name)) = after_if.cut_text(" then ") else fail :bad_sentence(sentence)
 
   var conditions = List<Condition>()
-  for clause in clauses.split_text(" and ") {
+  for done, clause in clauses.split_text(" and ") {
+    invariant are_sound(conditions, design.inputs.size)
+    invariant are_spelled(conditions, clauses.bytes.text_parts(" and ")[..done], design.inputs)
+
     conditions.push(read_clause(clause, design.inputs, sentence))
   }
 
   action = design.actions.first_where(action => action.name == name)
     else fail :unknown_action(sentence, name)
 
+  prove words.bytes == sentence.bytes.word_list().join(" ")
+  prove words.bytes == "if " + clauses.bytes + " then " + action.name.bytes
+  prove words.bytes[3..words.size - 6 - action.name.size] == clauses.bytes
   Meaning { conditions, action }
 }
 
+// Whether writing these conditions and this action out gives the sentence, apart from its spacing.
+pub spec fn says(sentence: Str, conditions: [Condition], action: Action, inputs: [Input]) -> Bool {
+  words = sentence.bytes.word_list().join(" ")
+  end = words.size - " then ".size - action.name.size
+  if end < "if ".size { return false }
+  clauses = words["if ".size..end]
+  words == "if " + clauses + " then " + action.name.bytes
+    and are_spelled(conditions, clauses.text_parts(" and "), inputs)
+}
+
+spec fn are_spelled(conditions: [Condition], clauses: [[u8]], inputs: [Input]) -> Bool {
+  conditions.size == clauses.size
+    and every at, condition in conditions { is_spelled(condition, clauses[at], inputs) }
+}
+
+spec fn is_spelled(condition: Condition, clause: [u8], inputs: [Input]) -> Bool {
+  input = inputs.get(condition.input) else return false
+  any term in input.terms {
+    identical(term.shape, condition.shape)
+      and clause
+        == input.name.bytes
+          + " is "
+          + (if condition.is_negated { "not " + term.name.bytes } else { term.name.bytes })
+  }
+}
+
 fn read_clause(clause: Str, inputs: [Input], sentence: Str) -> Condition fails DesignError {
+  claim if succeeds { is_spelled(result, clause.bytes, inputs) }
+
   (subject, some(phrase)) = clause.cut_text(" is ") else fail :bad_sentence(sentence)
   input =
     inputs.find_where(input => input.name == subject) else fail :unknown_input(sentence, subject)
