@@ -1,11 +1,12 @@
 // Runs generated designs beside a plain model, which forgets nothing and calls none of the package.
 
-import fuzzy { Action, Controller, Design, Input, Term }
+import fuzzy { Action, Contribution, Controller, Design, Input, Term, Uncovered }
 
-// The inputs x and y have the same terms, and none of those fits a reading of 7 or 8.
-type Axis = x | y
-type Word = small | medium | large
-type Reading = Int where 0 <= it <= 12
+// The inputs have the same terms, one of each shape, and none of those fits a reading of 12.
+type Axis = w | x | y | z
+type Word = small | medium | broad | large
+type Reading = Int where 0 <= it <= 16
+type Readings = [Reading; 4]
 
 // The ranges are narrow enough for a few errors to reach their ends.
 table Aim | start: F64 | low: F64 | high: F64 {
@@ -17,9 +18,10 @@ type Few = Int where 0 <= it <= 3
 type Mistake = Int where -8 <= it <= 8
 
 data Clause { axis: Axis, is_negated: Bool, word: Word }
-data Written { first: Clause, second: Clause?, aim: Aim, is_locked: Bool }
+type Clauses = List<Clause> where 1 <= it.size <= 5
+data Written { clauses: Clauses, aim: Aim, is_locked: Bool }
 
-type Call = decide(Reading, Reading) | learn(Mistake) | pause
+type Call = decide(Readings) | learn(Mistake) | pause
 data Step { seconds_later: Few, call: Call }
 
 const fallback = 100.0
@@ -30,19 +32,19 @@ fn Clause.words(self) -> Text {
 }
 
 fn Written.sentence(self) -> Text {
-  more = if @second is some(second) { " and {second.words()}" } else { "" }
-  "if {@first.words()}{more} then {@aim.name}"
+  "if {@clauses.map(clause => clause.words()).join(" and ")} then {@aim.name}"
 }
 
 fn design_of(rules: [Written], delay: Few) -> Design {
   terms: List<Term> = [
     Term { name: "small", shape: :low(1.0, 5.0) },
     Term { name: "medium", shape: :triangle(1.0, 3.0, 7.0) },
-    Term { name: "large", shape: :high(8.0, 12.0) },
+    Term { name: "broad", shape: :trapezoid(0.0, 4.0, 8.0, 12.0) },
+    Term { name: "large", shape: :high(12.0, 16.0) },
   ]
 
   Design {
-    inputs: [Input { name: "x", terms }, Input { name: "y", terms }],
+    inputs: Axis.all.map(axis => Input { name: axis.name, terms }),
     actions: Aim.all.map(aim => Action {
       name: aim.name,
       start: aim.start,
@@ -58,26 +60,39 @@ fn design_of(rules: [Written], delay: Few) -> Design {
 }
 
 // How many quarters each reading fits the word by, worked out by hand.
-table quarters(word: Word) -> [Int; 13] {
-  :small  => [4, 4, 3, 2, 1, 0, 0, 0, 0, 0, 0, 0, 0]
-  :medium => [0, 0, 2, 4, 3, 2, 1, 0, 0, 0, 0, 0, 0]
-  :large  => [0, 0, 0, 0, 0, 0, 0, 0, 0, 1, 2, 3, 4]
+table quarters(word: Word) -> [Int; 17] {
+  :small  => [4, 4, 3, 2, 1, 0, 0, 0, 0, 0, 0, 0, 0, 0, 0, 0, 0]
+  :medium => [0, 0, 2, 4, 3, 2, 1, 0, 0, 0, 0, 0, 0, 0, 0, 0, 0]
+  :broad  => [0, 1, 2, 3, 4, 4, 4, 4, 4, 3, 2, 1, 0, 0, 0, 0, 0]
+  :large  => [0, 0, 0, 0, 0, 0, 0, 0, 0, 0, 0, 0, 0, 1, 2, 3, 4]
 }
 
-fn Clause.fit(self, x: Reading, y: Reading) -> Int {
-  fit = quarters(@word)[if @axis is :x { x } else { y }]
+fn Clause.fit(self, readings: Readings) -> Int {
+  fit = quarters(@word)[readings[Int(@axis)]]
   if @is_negated { 4 - fit } else { fit }
 }
 
-fn Written.clauses(self) -> List<Clause> { [@first, @second else @first] }
+fn Written.fit(self, readings: Readings) -> Int {
+  @clauses.map(clause => clause.fit(readings)).sorted()[0]
+}
 
-fn shares_of(rules: [Written], x: Reading, y: Reading) -> List<F64> {
-  fits = rules.map(rule => min(rule.clauses()[0].fit(x, y), rule.clauses()[1].fit(x, y)))
+fn shares_of(rules: [Written], readings: Readings) -> List<F64> {
+  fits = rules.map(rule => rule.fit(readings))
   fits.map(fit => if fit == 0 { 0.0 } else { F64(fit) / F64(fits.sum()) })
 }
 
-fn is_covered(axis: Axis, rules: [Written], x: Reading, y: Reading) -> Bool {
-  rules.any(rule => rule.clauses().any(clause => clause.axis == axis and clause.fit(x, y) > 0))
+fn is_covered(axis: Axis, rules: [Written], readings: Readings) -> Bool {
+  rules.any(rule => rule.clauses.any(clause => clause.axis == axis and clause.fit(readings) > 0))
+}
+
+fn uncovered_of(axis: Axis, readings: Readings) -> Uncovered {
+  reading = readings[Int(axis)]
+  words = Word.all.filter(word => quarters(word)[reading] > 0)
+  Uncovered { input: axis.name, reading: F64(reading), terms: words.map(word => "{word.name}") }
+}
+
+fn named(readings: Readings) -> List<(Str, F64)> {
+  Axis.all.map(axis => (axis.name, F64(readings[Int(axis)])))
 }
 
 // Drops repeats, which a design refuses, and puts the locked rules last, as a controller does.
@@ -98,19 +113,28 @@ type Model {
   gap_count: Int = 0,
 }
 
-fn Model.check_decision(edit self, decision: fuzzy.Decision, x: Reading, y: Reading, now: Int) {
-  shares = shares_of(@rules, x, y)
+fn Model.check_decision(edit self, decision: fuzzy.Decision, readings: Readings, now: Int) {
+  shares = shares_of(@rules, readings)
   @shares_by_second.push((now, shares))
 
-  var command = 0.0, active = List<(Text, F64, F64)>()
+  var command = 0.0, active = List<Contribution>()
   for position, share in shares {
-    command += share * @outputs[position]
+    rule = @rules[position]
+    output = @outputs[position]
+    command += share * output
     if share > 0.0 {
-      active.push((@rules[position].sentence(), share, @outputs[position]))
+      fit = F64(rule.fit(readings)) / 4.0
+      active.push(Contribution {
+        rule: rule.sentence(),
+        fit,
+        share,
+        output,
+        amount: share * output,
+      })
     }
   }
 
-  expect decision.contributions.map(part => (part.rule, part.share, part.output)) == active
+  expect decision.contributions == active
   if active.is_empty() {
     @gap_count += 1
     expect decision.command == fallback
@@ -119,8 +143,8 @@ fn Model.check_decision(edit self, decision: fuzzy.Decision, x: Reading, y: Read
     expect decision.command.is_near(decision.contributions.sum(part => part.amount), 1e-12)
   }
 
-  uncovered = Axis.all.filter(axis => active.is_empty() or not is_covered(axis, @rules, x, y))
-  expect decision.uncovered.map(each => each.input) == uncovered.map(axis => "{axis.name}")
+  uncovered = Axis.all.filter(axis => active.is_empty() or not is_covered(axis, @rules, readings))
+  expect decision.uncovered == uncovered.map(axis => uncovered_of(axis, readings))
 }
 
 fn Model.learn(edit self, error: F64, now: Int) {
@@ -141,10 +165,8 @@ test "a controller agrees with the model" (drawn: List<Written>, delay: Few, ste
   for step in steps {
     now += step.seconds_later
     match step.call {
-      :decide(x, y) => {
-        decision = controller.decide([("x", F64(x)), ("y", F64(y))], now * 1s)
-        model.check_decision(decision, x, y, now)
-      }
+      :decide(readings) =>
+        model.check_decision(controller.decide(named(readings), now * 1s), readings, now)
       :learn(error) => {
         controller.learn(F64(error), now * 1s)
         model.learn(F64(error), now)
