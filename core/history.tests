@@ -1,6 +1,8 @@
 fn only(position: Size) -> List<ActiveRule> { [ActiveRule { position, fit: 1.0, share: 1.0 }] }
 
 fn History.due_at(edit self, now: Duration) -> List<Size> {
+  require not @is_past(now)
+
   @advance(now)
   @due.map(each => each.position)
 }

@@ -21,7 +21,18 @@ data Clause { axis: Axis, is_negated: Bool, word: Word }
 type Clauses = List<Clause> where 1 <= it.size <= 5
 data Written { clauses: Clauses, aim: Aim, is_locked: Bool }
 
-type Call = decide(Readings) | learn(Mistake) | pause
+type Output = Int where -7 <= it <= 10
+
+// The rarer calls share one case, so that they don't crowd out decisions and their feedback.
+type Call = decide(Readings) | learn(Mistake) | pause | rare(RareCall)
+
+type RareCall =
+  | save
+  | restore
+  | restore_edited(Few, Output)  // One entry is set by hand, for a rule that may be locked or gone.
+  | restart
+  | misuse(Readings)
+
 data Step { seconds_later: Few, call: Call }
 
 const fallback = 100.0
@@ -109,6 +120,7 @@ type Model {
   rules: List<Written>,
   delay: Few,
   outputs: List<F64>,
+  saved: List<F64>,
   shares_by_second: List<(Int, List<F64>)> = [],
   gap_count: Int = 0,
 }
@@ -158,12 +170,64 @@ fn Model.learn(edit self, error: F64, now: Int) {
   }
 }
 
+fn Model.new(rules: [Written], delay: Few) -> Model {
+  outputs = rules.map(rule => rule.aim.start)
+  Model { rules, delay, outputs, saved: outputs }
+}
+
+fn Model.free_outputs(self) -> Map<Text, F64> {
+  free = @rules.count(rule => not rule.is_locked)
+  Map.of_pairs(List.filled_by(free, position => (@rules[position].sentence(), @outputs[position])))
+}
+
+fn Model.check_edited(
+  edit self,
+  edit controller: Controller,
+  saved: Map<Text, F64>,
+  position: Few,
+  output: F64,
+) {
+  var edited = copy saved
+  rule = @rules.get(position) else {
+    edited["gone"] = output
+    expect controller.restore(edited) fails :unknown_rule("gone")
+    return
+  }
+
+  edited[rule.sentence()] = output
+  if rule.is_locked {
+    expect controller.restore(edited) fails :locked_rule(name) and name == rule.sentence()
+  } else if output < rule.aim.low or output > rule.aim.high {
+    expect controller.restore(edited) fails :out_of_range(name) and name == rule.sentence()
+  } else {
+    controller.restore(edited)
+    @outputs = @saved
+    @outputs[position] = output
+  }
+}
+
+// The model takes no notice of these calls, so any trace that they leave shows as a disagreement.
+fn misuse(edit controller: Controller, readings: Readings, now: Int, latest: Int?) {
+  later = now * 1s + 1h
+  expect controller.decide(named(readings)[1..], later) fails :missing_reading("w")
+  expect controller.learn(F64.nan(), later) fails :error_not_finite
+
+  if latest is some(second) {
+    earlier = second * 1s - 1us
+    expect controller.decide(named(readings), earlier) fails :time_went_back
+    expect controller.learn(1.0, earlier) fails :time_went_back
+    expect controller.pause(earlier) fails :time_went_back
+  }
+}
+
 test "a controller agrees with the model" (drawn: List<Written>, delay: Few, steps: List<Step>) {
   rules = in_order(drawn)
-  var controller = Controller(design_of(rules, delay)), now = 0
-  var model = Model { rules, delay, outputs: rules.map(rule => rule.aim.start) }
+  var controller = Controller(design_of(rules, delay)), model = Model(rules, delay)
+  var saved = controller.learned(), now = 0
+  var latest: Int? = none
   for step in steps {
     now += step.seconds_later
+    if step.call is :decide(_) | :learn(_) | :pause { latest = now }
     match step.call {
       :decide(readings) =>
         model.check_decision(controller.decide(named(readings), now * 1s), readings, now)
@@ -175,9 +239,29 @@ test "a controller agrees with the model" (drawn: List<Written>, delay: Few, ste
         controller.pause(now * 1s)
         model.shares_by_second.push((now, []))
       }
+      :rare(:save) => {
+        saved = controller.learned()
+        model.saved = model.outputs
+      }
+      :rare(:restore) => {
+        controller.restore(saved)
+        model.outputs = model.saved
+      }
+      :rare(:restore_edited(position, output)) =>
+        model.check_edited(edit controller, saved, position, F64(output))
+      :rare(:restart) => {
+        learned = controller.learned()
+        controller = Controller(design_of(rules, delay))
+        controller.restore(learned)
+        model = Model { ..model, shares_by_second: [], gap_count: 0 }
+        now = 0
+        latest = none
+      }
+      :rare(:misuse(readings)) => misuse(edit controller, readings, now, latest)
     }
 
     expect controller.rules.map(rule => rule.output) == model.outputs
+    expect controller.learned() == model.free_outputs()
     expect controller.gap_count == model.gap_count
   }
 }
