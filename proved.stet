@@ -29,9 +29,7 @@ pub fn feedback_follows_its_decision(
 
   decision = controller.decide(readings, decided)
   spec after_decision = controller
-  prove every part in decision.contributions { controller.will_credit(part, earlier) }
   for each in meanwhile {
-    invariant controller.has_design_of(after_decision)
     invariant if controller.recalls(earlier) { controller.recalls_as(after_decision, earlier) }
 
     make_call(edit controller, each) catch _ {}
@@ -53,7 +51,6 @@ pub fn feedback_follows_its_decision(
   }
 
   prove spares_idle_rules
-  prove moves_by_shares
   proof_only(spares_idle_rules and moves_by_shares)
 }
 

@@ -44,6 +44,8 @@ pub fn find_active(rules: [Rule], readings: [F64]) -> List<ActiveRule> {
     }
   }
 
+  // A search only just finds the range of a share, unless it's a step of its own.
+  prove every (_, fit) in fits { 0.0 <= fit / total <= 1.0 }
   active = fits.map(((position, fit)) => ActiveRule { position, fit, share: fit / total })
   proof equal_terms(active, fits, each => each.fit, each => each.1)
   active

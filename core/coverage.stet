@@ -24,8 +24,6 @@ pub fn find_uncovered(
 
   var uncovered = List<Uncovered>()
   for position, input in inputs {
-    invariant are_uncovered(uncovered, inputs[..position], readings, rules, is_gap)
-
     reading = readings[position]
     if is_gap or not has_condition_for(position, readings, rules) {
       uncovered.push(Uncovered { input: input.name, reading, terms: fitting_terms(input, reading) })

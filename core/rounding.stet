@@ -43,7 +43,6 @@ pub proof fn shares_make_one(parts: [Contribution]) {
 
   if is_in_reach(parts) {
     fits_grow(parts, parts.size)
-    prove identical(parts[..parts.size], parts)
     shares_follow_fits(parts, parts.size)
     prove fit_sum(parts) / fit_sum(parts) == 1.0
   }
@@ -122,8 +121,6 @@ pub proof fn amounts_make_command(parts: [Contribution], command: F64, scale: F6
 
   if is_in_reach(parts) and is_scale_of(parts, scale) {
     shares_make_one(parts)
-    prove -scale <= command <= scale
-    prove identical(parts[..parts.size], parts)
     amounts_follow_shares(parts, parts.size, command, scale)
     all_amounts(amount_sum(parts), share_sum(parts), command, scale, parts.size)
   }
@@ -194,10 +191,6 @@ proof fn amounts_stay_small(amounts: F64, shares: F64, scale: F64, done: Int) {
   require -scale * shares <= amounts + slack(done, scale)
 
   claim amounts.abs() <= 2.0 * scale
-
-  prove 0.0 <= slack(done, scale) <= 0.1 * scale
-  prove scale * shares <= 1.6 * scale
-  prove -scale * shares >= -1.6 * scale
 }
 
 proof fn one_more_amount(
@@ -270,8 +263,6 @@ proof fn slack_grows(base: F64, done: Int, scale: F64) {
 
   claim 0.0 <= slack(done, scale) <= scale
   claim base + (slack(done, scale) + 2e-14 * scale) <= base + slack(done + 1, scale)
-
-  prove slack(done, scale) + 2e-14 * scale <= slack(done + 1, scale)
 }
 
 proof fn sum_is_small(a: F64, b: F64, scale: F64) {

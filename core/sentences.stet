@@ -22,9 +22,8 @@ pub fn read_sentence(sentence: Str, design: Design) -> Meaning fails DesignError
   (clauses, some(name)) = after_if.cut_text(" then ") else fail :bad_sentence(sentence)
 
   var conditions = List<Condition>()
-  for done, clause in clauses.split_text(" and ") {
+  for clause in clauses.split_text(" and ") {
     invariant are_sound(conditions, design.inputs.size)
-    invariant are_spelled(conditions, clauses.bytes.text_parts(" and ")[..done], design.inputs)
 
     conditions.push(read_clause(clause, design.inputs, sentence))
   }
@@ -32,9 +31,6 @@ pub fn read_sentence(sentence: Str, design: Design) -> Meaning fails DesignError
   action = design.actions.first_where(action => action.name == name)
     else fail :unknown_action(sentence, name)
 
-  prove words.bytes == sentence.bytes.word_list().join(" ")
-  prove words.bytes == "if " + clauses.bytes + " then " + action.name.bytes
-  prove words.bytes[3..words.size - 6 - action.name.size] == clauses.bytes
   Meaning { conditions, action }
 }
 

@@ -6,11 +6,7 @@ pub proof fn equal_terms<A: Exact, B: Exact>(xs: [A], ys: [B], f: fn(A) -> F64, 
 
   claim identical(xs.sum(f), ys.sum(g))
 
-  if xs.size > 0 {
-    equal_terms(xs[..xs.size - 1], ys[..ys.size - 1], f, g)
-    last_term(xs, xs.size - 1, f)
-    last_term(ys, ys.size - 1, g)
-  }
+  if xs.size > 0 { equal_terms(xs[..xs.size - 1], ys[..ys.size - 1], f, g) }
 }
 
 pub proof fn last_term<A: Exact>(xs: [A], at: Int, f: fn(A) -> F64) {
