@@ -12,6 +12,7 @@
 4. When no rule applies, I get my fallback, and the gap is counted once.
 5. A command never goes beyond what the rules that apply ask for, and their contributions add up to it.
 6. A call that's refused changes nothing.
+7. All that I've learned can be saved, and a new controller of the same design takes it all back.
 
 ## Other rules
 - Only the rules that apply are listed in a decision's contributions. The rest contributed nothing.
@@ -23,4 +24,4 @@
 - If an input has a term such as "not hot", a rule with those words means that term, and not the opposite of "hot".
 - The same sentence can't be declared twice, however it's spaced. Sentences whose conditions are in another order count as different.
 - A sentence, as it's written, is its rule's name. So rewording or respacing a rule makes `restore` refuse its saved output until the caller drops or renames that entry.
-- `restore` sets all of the outputs that it's given or none, and refuses one that's for a locked rule or out of range. The gap count and recent decisions aren't saved.
+- `restore` sets all of the outputs that it's given or none, and refuses one that's for a locked rule or out of range. The gap count and recent decisions aren't saved, and `restore` leaves them as they are.

@@ -74,11 +74,32 @@ Each call of `learn` is one nudge, so if you call it twice as often, halve the r
 A controller keeps one delay's worth of decisions. With 16,807 rules over five inputs, a decision and its feedback take about 0.14 ms.
 
 ## What's proved
-- Feedback changes no rule but those that applied in the decision that was in force one response delay earlier, whatever was called in between. It moves each of those by the amount above, and never against the error.
+**Designs**
+- In a design that's accepted, no sentence is there twice, however it's spaced, and each rule has just the conditions and the action that its sentence spells.
+
+**Decisions**
+- A term fits fully at its top, not at all outside its range, and by a straight line along each slope. A `not` fits by 1 minus that, and a rule fits as well as its weakest condition.
+- When no rule applies, the command is the fallback and the gap count goes up by one. Nothing else changes that count.
+- Otherwise the contributions name just the rules that apply, once each, and the command lies between their lowest and highest outputs. Each share is the rule's fit over the total fit, and each amount is that share of its output.
+- The command is the sum of the amounts, unless that sum has passed the highest or the lowest output, and then it's that output.
+- Only rounding can cause that. For each rule that applies, the sum is off by at most 1e-13 of the largest output's size (taken as at least 1e-30), and the shares miss 1 by at most 4e-15. This bound is proved while no output is beyond ±1e30, some rule fits by at least 1e-30, and at most a billion rules apply. A few fits and outputs far beyond those limits are tested.
+- The uncovered readings are all of them in a gap, and otherwise just those that meet no condition of any rule.
+
+**Learning**
+- Feedback changes no rule but those that applied in the decision that was in force one response delay earlier, whatever was called in between. It moves each of those that's free by the amount above, with the share that the decision returned, and never against the error.
 - A locked rule keeps its starting output for ever.
 - Every output stays within its action's range, and is never NaN, whatever is learned or restored.
-- When no rule applies, the command is the fallback and the gap count goes up by one. Otherwise the count stays, the contributions name just the rules that apply, and the command lies between their lowest and highest outputs.
-- `decide` and `learn` refuse just bad readings, errors that aren't finite, and times that go back. A call that's refused changes nothing.
-- A term fits fully at its top, and not at all outside its range.
 
-These are only tested, by examples and against a plain model: that a sentence is read as the right conditions and action, the fits along a term's slopes, the sizes of the shares, that the contributions add up to the command (apart from rounding), and which readings are called uncovered. Examples alone test which designs and saved outputs are refused, and what `learned` returns. Nothing shows that learning will settle on your plant. The tests show that it helps on two simulated problems.
+**Saving**
+- `learned` returns the output of every free rule, and nothing else.
+- `restore` sets the outputs that it's given, and changes nothing else.
+- After any calls at all, a new controller of the same design accepts what `learned` returns, and then has the very same outputs. Taking that Map through JSON is only tested.
+
+**Refusals**
+- `decide`, `learn` and `pause` refuse just bad readings, errors that aren't finite, and times that go back. `restore` refuses just an output that's out of range, or is for a rule that's unknown or locked.
+- A call that's refused changes nothing.
+
+## What isn't proved
+- **Only tested:** that a sound design is accepted, which other designs are refused, that your own term "not hot" comes before the opposite of "hot", which mistake a refusal names, the order of the uncovered readings and their `terms`, and that old decisions are dropped. Besides examples, generated designs of four inputs run beside a plain model, through every kind of call.
+- **Checked at run time:** that the 64-bit gap count doesn't overflow.
+- **Not shown at all:** that learning will settle on your plant. The tests show that it helps on two simulated problems.
