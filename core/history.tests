@@ -44,3 +44,10 @@ test "only one delay's worth is kept, even if there's never any feedback" {
   for second in 0..1000 { history.record(only(1), second * 1s) }
   expect history.waiting.size == 10
 }
+
+test "only the last of many records at one time is kept" {
+  var history = History(10s)
+  for position in 0..1000 { history.record(only(position), 5s) }
+  expect history.waiting.size == 1
+  expect history.due_at(15s) == [999]
+}
