@@ -45,7 +45,7 @@ pub type Controller {
   claim every input in @inputs { input.is_sound() }
   claim every rule in @rules { are_sound(rule.conditions, @inputs.size) }
   claim @rules.all_distinct(rule => rule.sentence)
-  claim @learning_rate.is_finite() and @learning_rate >= 0.0 and @history.delay >= 0s
+  claim @learning_rate.is_finite() and @learning_rate >= 0.0
   claim every time: Int {
     if @history.recalls(time) { belong_to(@history.active_at(time), @rules.size) }
   }

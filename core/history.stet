@@ -17,9 +17,16 @@ pub type History {
   // The entries since then, oldest first.
   waiting: Deque<Entry> = Deque(),
 }
+  claim @delay >= 0s
   claim every entry in @waiting { @now is some(now) and entry.since <= now }
 
+  // No entry is kept unless feedback could yet reach it, so none is too old or has been replaced.
+  claim every entry in @waiting { @recalls(entry.since.micros()) }
+  claim are_in_order(@waiting.items())
+
 pub fn History.new(delay: Duration) -> History {
+  proved require delay >= 0s
+
   claim result.delay == delay and result.now is none
   claim every time: Int { result.active_at(time).is_empty() }
 
@@ -102,6 +109,13 @@ pub spec fn History.recalls(self, time: Int) -> Bool {
 // The rules in force at a time that the history recalls.
 pub spec fn History.active_at(self, time: Int) -> [ActiveRule] {
   in_force(@due, @waiting.items(), time)
+}
+
+// Whether each is later than the one before, and so was in force for some time.
+spec fn are_in_order(entries: [Entry]) -> Bool {
+  every later in 0..entries.size {
+    every earlier in 0..later { entries[earlier].since < entries[later].since }
+  }
 }
 
 spec fn in_force(before: [ActiveRule], entries: [Entry], time: Int) -> [ActiveRule] {
