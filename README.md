@@ -89,6 +89,7 @@ A controller keeps one delay's worth of decisions. With 16,807 rules over five i
 - Feedback changes no rule but those that applied in the decision that was in force one response delay earlier, whatever was called in between. It moves each of those that's free by the amount above, with the share that the decision returned, and never against the error.
 - A locked rule keeps its starting output for ever.
 - Every output stays within its action's range, and is never NaN, whatever is learned or restored.
+- A controller keeps one decision from before the last response delay, and at most one for each time since.
 
 **Saving**
 - `learned` returns the output of every free rule, and nothing else.
@@ -100,6 +101,6 @@ A controller keeps one delay's worth of decisions. With 16,807 rules over five i
 - A call that's refused changes nothing.
 
 ## What isn't proved
-- **Only tested:** that a sound design is accepted, which other designs are refused, that your own term "not hot" comes before the opposite of "hot", which mistake a refusal names, the order of the uncovered readings and their `terms`, and that old decisions are dropped. Besides examples, generated designs of four inputs run beside a plain model, through every kind of call.
+- **Only tested:** that a sound design is accepted, which other designs are refused, that your own term "not hot" comes before the opposite of "hot", which mistake a refusal names, and the order of the uncovered readings and their `terms`. Besides examples, generated designs of four inputs run beside a plain model, through every kind of call.
 - **Checked at run time:** that the 64-bit gap count doesn't overflow.
 - **Not shown at all:** that learning will settle on your plant. The tests show that it helps on two simulated problems.

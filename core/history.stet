@@ -72,10 +72,23 @@ pub fn History.record(edit self, take active: List<ActiveRule>, now: Duration) {
   claim @has_recorded(old self, old active, now)
 
   @advance(now)
+  spec advanced = self
+
+  // Of two entries at one time, the earlier was never in force.
+  if @waiting.last() is some(newest) and newest.since == now {
+    spec replaced = newest
+    @waiting.pop_back()
+    prove every time: Int {
+      if time < now.micros() { identical(@active_at(time), advanced.active_at(time)) }
+    } by {
+      newest_takes_over(@due, @waiting.items(), replaced, time)
+    }
+  }
+
   prove every time: Int {
     identical(
       in_force(@due, @waiting.items() + [Entry { since: now, active }], time),
-      if time >= now.micros() { active } else { @active_at(time) },
+      if time >= now.micros() { active } else { advanced.active_at(time) },
     )
   } by {
     newest_takes_over(@due, @waiting.items(), Entry { since: now, active }, time)
