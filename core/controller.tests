@@ -110,3 +110,14 @@ test "a mistake in a design says what to mend" {
 
   expect false
 }
+
+test "a locked rule can't have a free twin that learns" {
+  twin = each(
+    "if trend is not cooling and room is hot then stop heating",
+    "if room is hot and trend is not cooling and room is hot then stop heating",
+  )
+
+  locked = "if room is hot and trend is not cooling then stop heating"
+  design = Design { ..heating(), rules: [twin], locked_rules: [locked] }
+  expect Controller(design) fails :duplicate(refused) and refused == locked
+}
