@@ -46,6 +46,12 @@ fn Written.sentence(self) -> Text {
   "if {@clauses.map(clause => clause.words()).join(" and ")} then {@aim.name}"
 }
 
+fn Written.is_same_rule(self, other: Written) -> Bool {
+  @aim == other.aim
+    and @clauses.all(clause => other.clauses.has(clause))
+    and other.clauses.all(clause => @clauses.has(clause))
+}
+
 fn design_of(rules: [Written], delay: Few) -> Design {
   terms: List<Term> = [
     Term { name: "small", shape: :low(1.0, 5.0) },
@@ -110,7 +116,7 @@ fn named(readings: Readings) -> List<(Str, F64)> {
 fn in_order(drawn: [Written]) -> List<Written> {
   var rules = List<Written>()
   for rule in drawn {
-    if not rules.any(other => other.sentence() == rule.sentence()) { rules.push(rule) }
+    if not rules.any(other => other.is_same_rule(rule)) { rules.push(rule) }
   }
 
   rules.sorted_by(rule => rule.is_locked)
@@ -263,5 +269,27 @@ test "a controller agrees with the model" (drawn: List<Written>, delay: Few, ste
     expect controller.rules.map(rule => rule.output) == model.outputs
     expect controller.learned() == model.free_outputs()
     expect controller.gap_count == model.gap_count
+  }
+}
+
+// Positions among a rule's clauses. With one more clause, they still fit in a rule.
+type Picks = List<Few> where 1 <= it.size <= 4
+
+// The second rule is made of the first one's clauses, so that the two often are or nearly are one.
+test "a design is refused just when it has one rule twice" (
+  first: Written,
+  picks: Picks,
+  added: Clause?,
+  others: List<Written>,
+) {
+  var clauses = picks.map(pick => first.clauses[pick % first.clauses.size])
+  if added is some(clause) { clauses.push(clause) }
+  second = Written { clauses, aim: each(Aim.all), is_locked: each(false, true) }
+  rules = [first] + others.first_items(3) + [second]
+  design = design_of(rules, 0)
+  if in_order(rules).size < rules.size {
+    expect Controller(design) fails :duplicate(_)
+  } else {
+    expect Controller(design).rules.size == rules.size
   }
 }
