@@ -22,6 +22,6 @@
 - A reading that's exactly on a term's sharp edge fits it fully.
 - Names are case-sensitive. Those of inputs and terms can't have the words "is", "and" or "then".
 - If an input has a term such as "not hot", a rule with those words means that term, and not the opposite of "hot".
-- The same sentence can't be declared twice, however it's spaced. Sentences whose conditions are in another order count as different.
+- A rule can't be declared twice, however it's spaced, and even with its conditions in another order or repeated. The refusal names the later one, and locked rules come last.
 - A sentence, as it's written, is its rule's name. So rewording or respacing a rule makes `restore` refuse its saved output until the caller drops or renames that entry.
 - `restore` sets all of the outputs that it's given or none, and refuses one that's for a locked rule or out of range. The gap count and recent decisions aren't saved, and `restore` leaves them as they are.

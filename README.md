@@ -101,6 +101,6 @@ A controller keeps one delay's worth of decisions. With 16,807 rules over five i
 - A call that's refused changes nothing.
 
 ## What isn't proved
-- **Only tested:** that a sound design is accepted, which other designs are refused, that your own term "not hot" comes before the opposite of "hot", which mistake a refusal names, and the order of the uncovered readings and their `terms`. Besides examples, generated designs of four inputs run beside a plain model, through every kind of call.
+- **Only tested:** that a sound design is accepted, which other designs are refused (such as one that has a rule twice, with its conditions in another order), that your own term "not hot" comes before the opposite of "hot", which mistake a refusal names, and the order of the uncovered readings and their `terms`. Besides examples, generated designs of four inputs run beside a plain model, through every kind of call.
 - **Checked at run time:** that the 64-bit gap count doesn't overflow.
 - **Not shown at all:** that learning will settle on your plant. The tests show that it helps on two simulated problems.

@@ -74,7 +74,7 @@ internal fn Design.check(self) fails DesignError {
   for action in @actions { action.check() }
   check_distinct(@inputs.map(input => input.name))
   check_distinct(@actions.map(action => action.name))
-  check_distinct((@rules + @locked_rules).map(sentence => single_spaced(sentence)))
+  check_distinct_rules(@rules + @locked_rules)
   if not @fallback.is_finite() { fail :bad_fallback }
   if @response_delay < 0s { fail :bad_response_delay }
   if not (@learning_rate.is_finite() and @learning_rate >= 0.0) { fail :bad_learning_rate }
@@ -141,4 +141,27 @@ fn check_distinct(names: [Text]) fails DesignError {
   for name in names {
     if not seen.add(name) { fail :duplicate(name) }
   }
+}
+
+fn check_distinct_rules(sentences: [Text]) fails DesignError {
+  claim if succeeds { are_worded_differently(sentences) }
+
+  var seen = Set<Text>()
+  for done, sentence in sentences {
+    invariant every earlier in sentences[..done] { seen.has(standard_form(single_spaced(earlier))) }
+    invariant sentences[..done].all_distinct(earlier => single_spaced(earlier))
+
+    words = single_spaced(sentence)
+    if not seen.add(standard_form(words)) { fail :duplicate(words) }
+  }
+}
+
+// Sorts a rule's conditions and drops any repeats, since neither makes a difference to its fit.
+// Words that aren't a rule are left as they are, and refused when they're read.
+fn standard_form(words: Str) -> Text {
+  after_if = words.strip_prefix("if ") else return words
+  (clauses, some(action)) = after_if.cut_text(" then ") else return words
+  var conditions = clauses.split_text(" and ").sorted()
+  conditions.dedup()
+  "if {conditions.join(" and ")} then {action}"
 }
