@@ -9,22 +9,32 @@ const rule_count = side * side
 // Looking a name up by a search of the list takes about 30 times as long.
 const most_times_slower = 10
 
-fn term(number: Int) -> Term {
-  Term { name: "term {number.zero_pad(5)}", shape: :high(0.0, 1.0) }
-}
+// Each kind of name that a rule looks up.
+type Kind = input | term | action
 
-fn action(number: Int) -> Action {
-  Action { name: "action {number.zero_pad(5)}", start: 0.0, low: 0.0, high: 1.0 }
-}
+fn name(number: Int) -> Text { "name {number.zero_pad(5)}" }
 
-fn design_of(term_count: Int, action_count: Int) -> Design {
-  terms = List.filled_by(term_count, term)
-  actions = List.filled_by(action_count, action)
+// The rules are all different, and between them use `count` names of one kind. They use `side`
+// actions, or `side` terms if it's the actions that vary.
+fn design_of(kind: Kind, count: Int) -> Design {
+  (input_count, term_count, action_count) = match kind {
+    :input => (count, 1, side)
+    :term => (1, count, side)
+    :action => (1, side, count)
+  }
+
+  terms = List.filled_by(term_count, at => Term { name: name(at), shape: :high(0.0, 1.0) })
   Design {
-    inputs: [Input { name: "x", terms }],
-    actions,
+    inputs: List.filled_by(input_count, at => Input { name: name(at), terms }),
+    actions: List.filled_by(action_count, at => Action {
+      name: name(at),
+      start: 0.0,
+      low: 0.0,
+      high: 1.0,
+    }),
     rules: List.filled_by(rule_count, at => {
-      "if x is {terms[at % term_count].name} then {actions[at * action_count / rule_count].name}"
+      action = name(at * action_count / rule_count)
+      "if {name(at % input_count)} is {name(at % term_count)} then {action}"
     }),
     fallback: 0.0,
     response_delay: 1s,
@@ -44,13 +54,16 @@ fn time_to_read(design: Design) -> Duration {
   best
 }
 
-data TooSlow { design: Text }
+data TooSlow { kinds: List<Kind> }
 
 fn main() {
-  shared_names = time_to_read(design_of(side, side))
-  own_actions = time_to_read(design_of(side, rule_count))
-  Console.print("shared names: {shared_names}, an action for each rule: {own_actions}")
-  if own_actions > shared_names * most_times_slower {
-    fail TooSlow { design: "an action for each rule" }
+  var kinds = List<Kind>()
+  for kind in Kind.all {
+    few = time_to_read(design_of(kind, side))
+    many = time_to_read(design_of(kind, rule_count))
+    Console.print("{side} {kind.name}s were read in {few}, and {rule_count} in {many}")
+    if many > few * most_times_slower { kinds.push(kind) }
   }
+
+  if not kinds.is_empty() { fail TooSlow { kinds } }
 }
