@@ -16,6 +16,7 @@ import ./rounding { amounts_add_up, amounts_make_command, shares_add_up, shares_
 import ./rules { Rule, are_declared_alike }
 import ./sentences { read_sentence, says }
 import ./sums { equal_terms }
+import ./vocabulary { Vocabulary }
 
 pub data Decision {
   command: F64,
@@ -57,9 +58,10 @@ pub fn Controller.new(design: Design) -> Controller fails DesignError {
   claim if succeeds { are_worded_differently(design.rules + design.locked_rules) }
 
   design.check()
+  vocabulary = Vocabulary(design)
   var rules = List<Rule>()
   for position, sentence in design.rules + design.locked_rules {
-    meaning = read_sentence(sentence, design)
+    meaning = read_sentence(sentence, vocabulary)
     rules.push(Rule(sentence, meaning.conditions, meaning.action, position >= design.rules.size))
   }
 

@@ -1,20 +1,21 @@
 // Reads a rule of the form "if INPUT is [not] TERM and ... then ACTION".
 
 import ./conditions { Condition, are_sound }
-import ./design { Action, Design, DesignError, Input, single_spaced }
+import ./design { Action, DesignError, Input, single_spaced }
+import ./vocabulary { Vocabulary }
 
 pub data Meaning { conditions: List<Condition>, action: Action }
 
-pub fn read_sentence(sentence: Str, design: Design) -> Meaning fails DesignError {
-  proved require design.is_sound()
+pub fn read_sentence(sentence: Str, vocabulary: Vocabulary) -> Meaning fails DesignError {
+  proved require every input in vocabulary.inputs { input.is_sound() }
 
-  claim if succeeds { are_sound(result.conditions, design.inputs.size) }
+  claim if succeeds { are_sound(result.conditions, vocabulary.inputs.size) }
   claim if succeeds {
-    any action in design.actions { identical(action, result.action) }
+    any action in vocabulary.actions { identical(action, result.action) }
   }
 
   claim if succeeds {
-    says(sentence, result.conditions, result.action, design.inputs)
+    says(sentence, result.conditions, result.action, vocabulary.inputs)
   }
 
   words = single_spaced(sentence)
@@ -23,14 +24,12 @@ pub fn read_sentence(sentence: Str, design: Design) -> Meaning fails DesignError
 
   var conditions = List<Condition>()
   for clause in clauses.split_text(" and ") {
-    invariant are_sound(conditions, design.inputs.size)
+    invariant are_sound(conditions, vocabulary.inputs.size)
 
-    conditions.push(read_clause(clause, design.inputs, sentence))
+    conditions.push(read_clause(clause, vocabulary, sentence))
   }
 
-  action = design.actions.first_where(action => action.name == name)
-    else fail :unknown_action(sentence, name)
-
+  action = vocabulary.action(name) else fail :unknown_action(sentence, name)
   Meaning { conditions, action }
 }
 
@@ -60,20 +59,18 @@ spec fn is_spelled(condition: Condition, clause: [u8], inputs: [Input]) -> Bool 
   }
 }
 
-fn read_clause(clause: Str, inputs: [Input], sentence: Str) -> Condition fails DesignError {
-  claim if succeeds { is_spelled(result, clause.bytes, inputs) }
+fn read_clause(clause: Str, vocabulary: Vocabulary, sentence: Str) -> Condition fails DesignError {
+  claim if succeeds { is_spelled(result, clause.bytes, vocabulary.inputs) }
 
   (subject, some(phrase)) = clause.cut_text(" is ") else fail :bad_sentence(sentence)
-  input =
-    inputs.find_where(input => input.name == subject) else fail :unknown_input(sentence, subject)
-  terms = inputs[input].terms
+  input = vocabulary.find_input(subject) else fail :unknown_input(sentence, subject)
 
   // The author's own terms come first, so that one can be called "not too cold".
-  if terms.first_where(term => term.name == phrase) is some(term) {
+  if vocabulary.term(input, phrase) is some(term) {
     return Condition { input, shape: term.shape, is_negated: false }
   }
 
   name = phrase.strip_prefix("not ") else fail :unknown_term(sentence, phrase)
-  term = terms.first_where(term => term.name == name) else fail :unknown_term(sentence, name)
+  term = vocabulary.term(input, name) else fail :unknown_term(sentence, name)
   Condition { input, shape: term.shape, is_negated: true }
 }

@@ -3,7 +3,7 @@ import ./design { Term }
 import ./samples { chilly, heating, recovering }
 
 fn fit_of(sentence: Str, room: F64, trend: F64) -> F64 {
-  fit_all(read_sentence(sentence, heating()).conditions, [room, trend])
+  fit_all(read_sentence(sentence, Vocabulary(heating())).conditions, [room, trend])
 }
 
 test "a rule applies as well as its weakest condition" {
@@ -31,21 +31,21 @@ test "conditions can come in any order, and an input can have several" {
 }
 
 test "spacing doesn't matter" {
-  meaning = read_sentence("  if room\tis rather  cold\n  then heat a  lot ", heating())
+  meaning = read_sentence("  if room\tis rather  cold\n  then heat a  lot ", Vocabulary(heating()))
   expect meaning.action.name == "heat a lot" and meaning.conditions.size == 1
 }
 
 test "an action may have the words that divide a rule" {
   var design = heating()
   design.actions[0].name = "heat and then see how it is"
-  meaning = read_sentence("if room is fine then heat and then see how it is", design)
+  meaning = read_sentence("if room is fine then heat and then see how it is", Vocabulary(design))
   expect meaning.action.start == 80.0 and meaning.conditions.size == 1
 }
 
 test "a term whose name begins with `not` has its own shape" {
   var design = heating()
   design.inputs[0].terms.push(Term { name: "not hot", shape: :low(0.0, 4.0) })
-  meaning = read_sentence("if room is not hot then heat a lot", design)
+  meaning = read_sentence("if room is not hot then heat a lot", Vocabulary(design))
   expect fit_all(meaning.conditions, [3.0, 0.0]) == 0.25
 }
 
@@ -60,13 +60,13 @@ test "a sentence with a part missing is refused" {
     "if room is fine and cooling then heat a lot",
   )
 
-  expect read_sentence(sentence, heating()) fails :bad_sentence(_)
+  expect read_sentence(sentence, Vocabulary(heating())) fails :bad_sentence(_)
 }
 
 test "an unknown word is named" {
-  design = heating()
-  expect read_sentence("if attic is hot then heat a lot", design) fails :unknown_input(_, "attic")
-  expect read_sentence("if trend is hot then heat a lot", design) fails :unknown_term(_, "hot")
-  expect read_sentence("if room is not wet then heat a lot", design) fails :unknown_term(_, "wet")
-  expect read_sentence("if room is hot then panic", design) fails :unknown_action(_, "panic")
+  names = Vocabulary(heating())
+  expect read_sentence("if attic is hot then heat a lot", names) fails :unknown_input(_, "attic")
+  expect read_sentence("if trend is hot then heat a lot", names) fails :unknown_term(_, "hot")
+  expect read_sentence("if room is not wet then heat a lot", names) fails :unknown_term(_, "wet")
+  expect read_sentence("if room is hot then panic", names) fails :unknown_action(_, "panic")
 }
