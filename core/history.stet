@@ -91,6 +91,7 @@ pub fn History.record(edit self, take active: List<ActiveRule>, now: Duration) {
       if time >= now.micros() { active } else { advanced.active_at(time) },
     )
   } by {
+    // An entry at the end changes what's in force only from its own time on.
     newest_takes_over(@due, @waiting.items(), Entry { since: now, active }, time)
   }
 

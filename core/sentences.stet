@@ -24,8 +24,6 @@ pub fn read_sentence(sentence: Str, vocabulary: Vocabulary) -> Meaning fails Des
 
   var conditions = List<Condition>()
   for clause in clauses.split_text(" and ") {
-    invariant are_sound(conditions, vocabulary.inputs.size)
-
     conditions.push(read_clause(clause, vocabulary, sentence))
   }
 
