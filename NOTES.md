@@ -4,6 +4,11 @@
 - **Does "commands" mean several actuators?** The spec has one fallback and one response delay, so a controller gives one command for each set of readings. For two actuators, make two controllers, which can share their inputs' terms.
 - **Are "inputs that no rule covers" single readings, or combinations?** Both are returned. When no rule applies, that's every reading. Otherwise it's each reading that meets no condition of any rule. Only the first kind counts as a gap.
 - **Is a dead sensor a gap?** No. A reading that's missing, NaN or infinite is refused, since carrying on without it would silently turn off the rules that watch it.
+- **Should a decision expire?** It doesn't. If `decide` keeps refusing a dead sensor and the caller doesn't `pause`, every later error goes to the last decision's rules, and can drive them to the ends of their ranges. A refused reading could pause by itself, but then a refused call would change something.
+- **Should a locked rule overrule the others?** It doesn't. A locked "stop" at 0 beside a free rule at 50 gives 25, and 50 once the free rule has learned its way to 100. Overruling would make a locked rule a safety cut-off, but the command would jump where it starts to apply.
+- **Which edits to a design should saved outputs survive?** A rule is known only by its sentence as written. So respacing or locking one rule makes `restore` refuse the whole Map, while moving a term to another range goes unnoticed, and its rules get back outputs that were learned for the old one. `restore` could ignore spacing, or the terms could be saved too.
+- **Should a rule that can never apply be refused?** "if room is hot and room is cold" is accepted even where those terms don't overlap, and shows up only as gaps.
+- **Should a wrong time be recoverable?** After one `now` that's far in the future, every `decide`, `learn` and `pause` with the true time is refused. The way out is a new controller and `restore`, which starts the gap count again.
 
 ## Rules that must always hold
 1. Feedback never changes a rule that wasn't active one response delay before it.

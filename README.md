@@ -56,7 +56,7 @@ The demo tunes a simulated room from 2 degrees off its target to 0.3. Build it w
 - **A term** is a range with soft edges: `:low(full, gone)`, `:high(from, full)`, `:triangle(from, peak, to)` or `:trapezoid(from, first_full, last_full, to)`. A reading fits it by 0 to 1.
 - **A rule** is `if INPUT is [not] TERM and … then ACTION`, and fits as well as its weakest condition. For "or", write two rules.
 - **An action** says where a rule's output starts, and the range that it may learn within. Rules that name the same action each learn their own output.
-- **A command** is the mean of the rules' outputs, weighted by their fits. A locked rule is blended too, so it isn't a safety cut-off unless the other rules' terms have ended where it applies.
+- **A command** is the mean of the rules' outputs, weighted by their fits. A locked rule is blended too, so it isn't a safety cut-off unless the other rules' terms have ended where it applies. The free rules that overlap it can learn to pull against it.
 
 ## Running it
 | Call | What it does |
@@ -71,7 +71,7 @@ The demo tunes a simulated room from 2 degrees off its target to 0.3. Build it w
 
 Each call of `learn` is one nudge, so if you call it twice as often, halve the rate. Start with a low one, since a rate that's too high for the delay makes the loop swing. A rule that only ever sees errors of one sign will creep to the end of its range, so choose ends that you could live with.
 
-A controller keeps one delay's worth of decisions. With 16,807 rules over five inputs, a decision and its feedback take about 0.14 ms.
+A controller keeps one delay's worth of decisions. With 16,807 rules over five inputs, a decision and its feedback take about 0.5 ms. A decision's time grows with the square of the number of inputs, and is about 4 ms with 1,000.
 
 ## What's proved
 **Designs**
@@ -82,7 +82,7 @@ A controller keeps one delay's worth of decisions. With 16,807 rules over five i
 - When no rule applies, the command is the fallback and the gap count goes up by one. Nothing else changes that count.
 - Otherwise the contributions name just the rules that apply, once each, and the command lies between their lowest and highest outputs. Each share is the rule's fit over the total fit, and each amount is that share of its output.
 - The command is the sum of the amounts, unless that sum has passed the highest or the lowest output, and then it's that output.
-- Only rounding can cause that. For each rule that applies, the sum is off by at most 1e-13 of the largest output's size (taken as at least 1e-30), and the shares miss 1 by at most 4e-15. This bound is proved while no output is beyond ±1e30, some rule fits by at least 1e-30, and at most a billion rules apply. A few fits and outputs far beyond those limits are tested.
+- Only rounding can cause that. When n rules apply, the sum is off by at most n × 1e-13 of the largest output's size (taken as at least 1e-30), and the shares miss 1 by at most n × 4e-15. This bound is proved while no output is beyond ±1e30, some rule fits by at least 1e-30, and at most a billion rules apply. A few fits and outputs far beyond those limits are tested. At the very ends of F64's range, the amounts can add up to 0 or infinity, though the command still lies between the outputs.
 - The uncovered readings are all of them in a gap, and otherwise just those that meet no condition of any rule.
 
 **Learning**
@@ -101,6 +101,6 @@ A controller keeps one delay's worth of decisions. With 16,807 rules over five i
 - A call that's refused changes nothing.
 
 ## What isn't proved
-- **Only tested:** that a sound design is accepted, which other designs are refused (such as one that has a rule twice, with its conditions in another order), that your own term "not hot" comes before the opposite of "hot", which mistake a refusal names, and the order of the uncovered readings and their `terms`. Besides examples, generated designs of four inputs run beside a plain model, through every kind of call.
+- **Only tested:** that a sound design is accepted, which other designs are refused (such as one that has a rule twice, with its conditions in another order), that your own term "not hot" comes before the opposite of "hot", which mistake a refusal names, and the order of the uncovered readings and their `terms`. Besides examples, generated designs of four inputs run beside a plain model, through every kind of call, and designs with odd names, shapes and numbers have to be accepted. A script checks that many names don't make a design slow to read.
 - **Checked at run time:** that the 64-bit gap count doesn't overflow.
 - **Not shown at all:** that learning will settle on your plant. The tests show that it helps on two simulated problems.
