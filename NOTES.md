@@ -1,32 +1,51 @@
 # Notes
 
 ## Open questions
-- **Does "commands" mean several actuators?** The spec has one fallback and one response delay, so a controller gives one command for each set of readings. For two actuators, make two controllers, which can share their inputs' terms.
-- **Are "inputs that no rule covers" single readings, or combinations?** Both are returned. When no rule applies, that's every reading. Otherwise it's each reading that meets no condition of any rule. Only the first kind counts as a gap.
-- **Is a dead sensor a gap?** No. A reading that's missing, NaN or infinite is refused, since carrying on without it would silently turn off the rules that watch it.
-- **Should a decision expire?** It doesn't. If `decide` keeps refusing a dead sensor and the caller doesn't `pause`, every later error goes to the last decision's rules, and can drive them to the ends of their ranges. A refused reading could pause by itself, but then a refused call would change something.
-- **Should a locked rule overrule the others?** It doesn't. A locked "stop" at 0 beside a free rule at 50 gives 25, and 50 once the free rule has learned its way to 100. Overruling would make a locked rule a safety cut-off, but the command would jump where it starts to apply.
-- **Which edits to a design should saved outputs survive?** A rule is known only by its sentence as written. So respacing or locking one rule makes `restore` refuse the whole Map, while moving a term to another range goes unnoticed, and its rules get back outputs that were learned for the old one. `restore` could ignore spacing, or the terms could be saved too.
-- **Should a rule that can never apply be refused?** "if room is hot and room is cold" is accepted even where those terms don't overlap, and shows up only as gaps.
-- **Should a wrong time be recoverable?** After one `now` that's far in the future, every `decide`, `learn` and `pause` with the true time is refused. The way out is a new controller and `restore`, which starts the gap count again.
+None.
 
 ## Rules that must always hold
 1. Feedback never changes a rule that wasn't active one response delay before it.
 2. A locked rule never changes at all.
-3. Whatever the feedback, a rule's output stays within the range that I declared for it.
+3. Whatever the feedback or the result, a rule's output stays within the range that I declared for it.
 4. When no rule applies, I get my fallback, and the gap is counted once.
 5. A command never goes beyond what the rules that apply ask for, and their contributions add up to it.
 6. A call that's refused changes nothing.
 7. All that I've learned can be saved, and a new controller of the same design takes it all back.
+8. A result never changes a rule that wasn't active one response delay before some moment of its measurement, whatever was called in between.
+9. A spot sample that's measured now does just what ordinary feedback does, whatever the longest wait.
+10. The receipt tells the truth: every output that changed is on it, with its real values before and after.
 
 ## Other rules
-- Only the rules that apply are listed in a decision's contributions. The rest contributed nothing.
-- A decision stays in force until the next decision or pause, however long that is. Of two at the same time, the later call counts.
-- An error is credited to nobody if one delay earlier there was a gap, a pause or no decision yet. That isn't a failure.
-- A locked rule's share of an error isn't passed on to the other rules.
-- A reading that's exactly on a term's sharp edge fits it fully.
+**Designs**
+- A controller gives one command for each set of readings. For two actuators, make two controllers, which can share their inputs' terms.
 - Names are case-sensitive. Those of inputs and terms can't have the words "is", "and" or "then".
 - If an input has a term such as "not hot", a rule with those words means that term, and not the opposite of "hot".
 - A rule can't be declared twice, however it's spaced, and even with its conditions in another order or repeated. The refusal names the later one, and locked rules come last.
-- A sentence, as it's written, is its rule's name. So rewording or respacing a rule makes `restore` refuse its saved output until the caller drops or renames that entry.
-- `restore` sets all of the outputs that it's given or none, and refuses one that's for a locked rule or out of range. The gap count and recent decisions aren't saved, and `restore` leaves them as they are.
+- A rule that can never apply, such as "if room is hot and room is cold", is accepted.
+- The longest wait is how long after a measurement begins its result can still be reported. It's zero unless declared, and a negative one is refused with its own reason.
+
+**Decisions**
+- Only the rules that apply are listed in a decision's contributions. The rest contributed nothing.
+- When no rule applies, every reading is uncovered, and that's a gap. Otherwise each reading that meets no condition of any rule is uncovered, and that isn't a gap.
+- A reading that's missing, NaN or infinite is refused. It isn't a gap, and doesn't pause the controller.
+- A reading that's exactly on a term's sharp edge fits it fully.
+- A locked rule doesn't overrule the others. It's blended with them, and they can learn to pull against it.
+- A decision never expires. It stays in force until the next decision or pause, even while a dead sensor's readings are being refused. Of two at the same time, the later call counts.
+- A wrong time can't be taken back. After one `now` that's far in the future, every call with the true time is refused. The way out is a new controller and `restore`.
+
+**Feedback and results**
+- Time in a gap, in a pause or before the first decision is credited to nobody. That isn't a failure. Neither that part nor a locked rule's share is passed on to the other rules.
+- A spot sample begins and ends at one time. It's credited to the decision in force one response delay before that time, by that decision's shares.
+- A blended sample is credited to the stretch from one delay before it began up to, but not including, one delay before it ended. A rule's share is its mean share over that whole stretch, weighted by time.
+- A result moves each free rule once, from its present output, by the learning rate times its share times the error, as far as its range allows.
+- Results may come in any order, overlap or repeat, and mix with ordinary feedback. Each is one nudge. Later calls can't go back before a result's `now`.
+- A receipt lists each rule that was active at that time or in that stretch, once, in the controller's order. It also gives the part credited to nobody, which adds up to 1 with the shares, apart from rounding.
+- Landing exactly on a limit isn't being cut short, and a locked rule is never cut short.
+- A result is refused for the first of these that applies: `now` goes back, the error isn't finite, the measurement ends before it begins, it ends after `now`, or it began more than the longest wait before `now`.
+- A controller keeps only the decisions that feedback or a result could still reach. A long wait doesn't slow decisions or ordinary feedback, and a result doesn't search through every decision that's kept.
+
+**Saving**
+- A sentence, as it's written, is its rule's name. So rewording, respacing or locking a rule makes `restore` refuse its saved output until the caller drops or renames that entry. Moving a term to another range goes unnoticed.
+- `restore` sets all of the outputs that it's given or none, and refuses one that's for a locked rule or out of range.
+- The gap count and recent decisions aren't saved. After a restart, the time before the first new decision is credited to nobody.
+- `restore` leaves the gap count and recent decisions as they are, so errors and results that are still on their way nudge the restored outputs.
