@@ -69,7 +69,7 @@ pub fn Controller.new(design: Design) -> Controller fails DesignError {
     inputs: design.inputs,
     fallback: design.fallback,
     learning_rate: design.learning_rate,
-    history: History(design.response_delay),
+    history: History(design.response_delay, design.longest_wait),
     rules,
   }
 }
@@ -172,13 +172,7 @@ pub fn Controller.learn(edit self, error: F64, now: Duration) fails Error {
   }
 
   // Time moves on, and no decision that could still be credited is forgotten.
-  claim if succeeds {
-    @history.now == now and every time: Int {
-      if @recalls(time) {
-        identical(@history.active_at(time), (old @history).active_at(time))
-      }
-    }
-  }
+  claim if succeeds { @history.has_advanced(old @history, now) }
 
   // No rule is ever pushed the wrong way.
   claim every position, before in old @rules {
@@ -189,7 +183,7 @@ pub fn Controller.learn(edit self, error: F64, now: Duration) fails Error {
   if @history.is_past(now) { fail :time_went_back }
   if not error.is_finite() { fail :error_not_finite }
   @history.advance(now)
-  credit(edit @rules, @history.due, error, @learning_rate)
+  credit(edit @rules, @history.due(), error, @learning_rate)
 }
 
 // Says that from `now` until the next decision, the controller's command isn't being followed, as
@@ -261,7 +255,7 @@ pub spec fn Controller.has_design_of(self, other: Controller) -> Bool {
   identical(@inputs, other.inputs)
     and identical(@fallback, other.fallback)
     and identical(@learning_rate, other.learning_rate)
-    and @history.delay == other.history.delay
+    and @history.has_limits_of(other.history)
     and are_declared_alike(other.rules, @rules)
 }
 
@@ -270,6 +264,7 @@ spec fn Controller.is_built_from(self, design: Design) -> Bool {
     and identical(@fallback, design.fallback)
     and identical(@learning_rate, design.learning_rate)
     and @history.delay == design.response_delay
+    and @history.longest_wait == design.longest_wait
     and @gap_count == 0
     and @history.now is none
     and (every time: Int { @history.active_at(time).is_empty() })

@@ -20,6 +20,9 @@ pub data Design {
 
   // How far one error of 1 moves the output of a rule that acted alone.
   learning_rate: F64,
+
+  // How long after a measurement begins its result can still be reported.
+  longest_wait: Duration = 0s,
 }
 
 // Something that's measured, and the words for describing it.
@@ -39,6 +42,7 @@ pub type DesignError =
   | bad_fallback
   | bad_response_delay
   | bad_learning_rate
+  | bad_longest_wait
   | bad_sentence(rule: Text)
   | unknown_input(rule: Text, name: Text)
   | unknown_term(rule: Text, name: Text)
@@ -57,6 +61,7 @@ pub DesignError is Shown {
       :bad_fallback => "the fallback has to be finite"
       :bad_response_delay => "the response delay can't be negative"
       :bad_learning_rate => "the learning rate has to be finite, and can't be negative"
+      :bad_longest_wait => "the longest wait can't be negative"
       :bad_sentence(rule) => "'{rule}' isn't of the form 'if INPUT is TERM and ... then ACTION'"
       :unknown_input(rule, name) => "there's no input '{name}', in '{rule}'"
       :unknown_term(rule, name) => "its input has no term '{name}', in '{rule}'"
@@ -78,6 +83,7 @@ internal fn Design.check(self) fails DesignError {
   if not @fallback.is_finite() { fail :bad_fallback }
   if @response_delay < 0s { fail :bad_response_delay }
   if not (@learning_rate.is_finite() and @learning_rate >= 0.0) { fail :bad_learning_rate }
+  if @longest_wait < 0s { fail :bad_longest_wait }
 }
 
 internal spec fn Design.is_sound(self) -> Bool {
@@ -85,6 +91,7 @@ internal spec fn Design.is_sound(self) -> Bool {
     and @response_delay >= 0s
     and @learning_rate.is_finite()
     and @learning_rate >= 0.0
+    and @longest_wait >= 0s
     and (every action in @actions { action.is_valid() })
     and every input in @inputs { input.is_sound() }
 }

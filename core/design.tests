@@ -87,3 +87,9 @@ test "the learning rate can be zero, but not negative or infinite" {
   design = Design { ..heating(), learning_rate: each(-0.1, F64.nan(), F64.infinity()) }
   expect design.check() fails :bad_learning_rate
 }
+
+test "the longest wait is zero unless it's declared, and can't be negative" {
+  expect heating().longest_wait == 0s
+  Design { ..heating(), longest_wait: 2h }.check()
+  expect Design { ..heating(), longest_wait: -1us }.check() fails :bad_longest_wait
+}

@@ -1,4 +1,4 @@
-// Remembers which rules were active for as long as feedback can still be credited to them.
+// Remembers which rules were active for as long as feedback or a result can be credited to them.
 
 import ./blending { ActiveRule }
 
@@ -7,30 +7,35 @@ type Entry { since: Duration, active: List<ActiveRule> }
 
 pub type History {
   pub readonly delay: Duration,
+  pub readonly longest_wait: Duration,
 
   // The latest time that has been given.
   pub readonly now: Duration? = none,
 
-  // The rules that were in force one delay before `now`.
-  pub readonly due: List<ActiveRule> = [],
+  // Oldest first.
+  entries: Deque<Entry> = Deque(),
 
-  // The entries since then, oldest first.
-  waiting: Deque<Entry> = Deque(),
+  // How many entries had begun one delay before `now`. It saves ordinary feedback a search.
+  due_count: Size = 0,
 }
-  claim @delay >= 0s
-  claim every entry in @waiting { @now is some(now) and entry.since <= now }
+  claim @delay >= 0s and @longest_wait >= 0s
+  claim every entry in @entries { @now is some(now) and entry.since <= now }
+  claim @due_count <= @entries.size
+  claim if @now is some(now) {
+    have_begun(@entries.items(), @due_count, now.micros() - @delay.micros())
+  }
 
-  // No entry is kept unless feedback could yet reach it, so none is too old or has been replaced.
-  claim every entry in @waiting { @recalls(entry.since.micros()) }
-  claim are_in_order(@waiting.items())
+  // No entry is kept unless it could yet be credited, so none ended too long ago or was replaced.
+  claim every next in 1..@entries.size { @recalls(@entries[next].since.micros() - 1) }
+  claim are_in_order(@entries.items())
 
-pub fn History.new(delay: Duration) -> History {
-  proved require delay >= 0s
+pub fn History.new(delay: Duration, longest_wait: Duration) -> History {
+  proved require delay >= 0s and longest_wait >= 0s
 
-  claim result.delay == delay and result.now is none
+  claim result.delay == delay and result.longest_wait == longest_wait and result.now is none
   claim every time: Int { result.active_at(time).is_empty() }
 
-  History { delay }
+  History { delay, longest_wait }
 }
 
 pub fn History.is_past(self, time: Duration) -> Bool {
@@ -40,29 +45,30 @@ pub fn History.is_past(self, time: Duration) -> Bool {
   @now is some(now) and time < now
 }
 
+// The rules that were in force one delay before `now`.
+pub fn History.due(self) -> [ActiveRule] {
+  claim if @now is some(now) {
+    identical(result, @active_at(now.micros() - @delay.micros()))
+  }
+
+  @active_after(@due_count)
+}
+
+// The rules in force when that many entries have begun.
+fn History.active_after(self, count: Size) -> [ActiveRule] {
+  proved require count <= @entries.size
+
+  if count == 0 { [] } else { @entries[count - 1].active }
+}
+
 // Moves on to `now`, and forgets what's too old to be credited from then on.
 pub fn History.advance(edit self, now: Duration) {
   proved require not @is_past(now)
 
-  spec earlier = now.micros() - (old @delay).micros()
-
-  claim @now == now and @delay == old @delay
-  claim identical(@due, (old self).active_at(earlier))
-  claim every time: Int {
-    if time >= earlier { identical(@active_at(time), (old self).active_at(time)) }
-  }
+  claim @has_advanced(old self, now)
 
   @now = now
-  while @waiting.first() is some(oldest)
-      and oldest.since.micros() <= now.micros() - @delay.micros() {
-    invariant every time: Int {
-      if time >= earlier { identical(@active_at(time), (old self).active_at(time)) }
-    }
-
-    decreases @waiting.size
-
-    @due = @waiting.remove(0).active
-  }
+  catch_up(edit @entries, edit @due_count, now.micros() - @delay.micros(), @longest_wait)
 }
 
 // Notes that these rules are in force from `now` on.
@@ -71,31 +77,35 @@ pub fn History.record(edit self, take active: List<ActiveRule>, now: Duration) {
 
   claim @has_recorded(old self, old active, now)
 
-  @advance(now)
-  spec advanced = self
-
   // Of two entries at one time, the earlier was never in force.
-  if @waiting.last() is some(newest) and newest.since == now {
-    spec replaced = newest
-    @waiting.pop_back()
-    prove every time: Int {
-      if time < now.micros() { identical(@active_at(time), advanced.active_at(time)) }
-    } by {
-      newest_takes_over(@due, @waiting.items(), replaced, time)
-    }
+  if @entries.last() is some(newest) and newest.since == now { @entries.pop_back() }
+  @entries.push_back(Entry { since: now, active })
+  @now = now
+  catch_up(edit @entries, edit @due_count, now.micros() - @delay.micros(), @longest_wait)
+}
+
+// Counts on to the entry in force at the time `due`, and drops those that had ended a whole wait
+// before that. An entry is counted once and dropped once, so a long wait costs no more time.
+fn catch_up(edit entries: Deque<Entry>, edit due_count: Size, due: Int, longest_wait: Duration) {
+  while entries.get(due_count) is some(next) and next.since.micros() <= due {
+    decreases entries.size - due_count
+
+    due_count += 1
   }
 
-  prove every time: Int {
-    identical(
-      in_force(@due, @waiting.items() + [Entry { since: now, active }], time),
-      if time >= now.micros() { active } else { advanced.active_at(time) },
-    )
-  } by {
-    // An entry at the end changes what's in force only from its own time on.
-    newest_takes_over(@due, @waiting.items(), Entry { since: now, active }, time)
-  }
+  while entries.get(1) is some(next) and next.since.micros() <= due - longest_wait.micros() {
+    decreases entries.size
 
-  @waiting.push_back(Entry { since: now, active })
+    entries.pop_front()
+    due_count -= 1
+  }
+}
+
+// Whether the time is now `now`, and all that can still be credited is as it was.
+pub spec fn History.has_advanced(self, before: History, now: Duration) -> Bool {
+  @now == now and @has_limits_of(before) and every time: Int {
+    if @recalls(time) { identical(@active_at(time), before.active_at(time)) }
+  }
 }
 
 // Whether these rules are in force from `now` on, and the past is as it was.
@@ -105,7 +115,7 @@ pub spec fn History.has_recorded(
   active: [ActiveRule],
   now: Duration,
 ) -> Bool {
-  @now == now and @delay == before.delay and every time: Int {
+  @now == now and @has_limits_of(before) and every time: Int {
     if @recalls(time) {
       identical(
         @active_at(time),
@@ -115,15 +125,18 @@ pub spec fn History.has_recorded(
   }
 }
 
-// Whether a time, in microseconds, is recent enough that feedback may yet be credited to it.
+pub spec fn History.has_limits_of(self, other: History) -> Bool {
+  @delay == other.delay and @longest_wait == other.longest_wait
+}
+
+// Whether a time, in microseconds, is recent enough that an error may yet be credited to it.
 pub spec fn History.recalls(self, time: Int) -> Bool {
-  if @now is some(now) { time >= now.micros() - @delay.micros() } else { true }
+  now = @now else return true
+  time >= now.micros() - @delay.micros() - @longest_wait.micros()
 }
 
 // The rules in force at a time that the history recalls.
-pub spec fn History.active_at(self, time: Int) -> [ActiveRule] {
-  in_force(@due, @waiting.items(), time)
-}
+pub spec fn History.active_at(self, time: Int) -> [ActiveRule] { in_force(@entries.items(), time) }
 
 // Whether each is later than the one before, and so was in force for some time.
 spec fn are_in_order(entries: [Entry]) -> Bool {
@@ -132,18 +145,17 @@ spec fn are_in_order(entries: [Entry]) -> Bool {
   }
 }
 
-spec fn in_force(before: [ActiveRule], entries: [Entry], time: Int) -> [ActiveRule] {
-  first = entries.first() else return before
-  if first.since.micros() > time { before } else { in_force(first.active, entries[1..], time) }
+// Whether just the first `count` entries had begun by this time.
+spec fn have_begun(entries: [Entry], count: Int, time: Int) -> Bool {
+  0 <= count <= entries.size
+    and every at, entry in entries { (at < count) == (entry.since.micros() <= time) }
 }
 
-proof fn newest_takes_over(before: [ActiveRule], entries: [Entry], newest: Entry, time: Int) {
-  require every entry in entries { entry.since <= newest.since }
-
-  claim identical(
-    in_force(before, entries + [newest], time),
-    if time >= newest.since.micros() { newest.active } else { in_force(before, entries, time) },
-  )
-
-  if entries.first() is some(first) { newest_takes_over(first.active, entries[1..], newest, time) }
+spec fn in_force(entries: [Entry], time: Int) -> [ActiveRule] {
+  last = entries.last() else return []
+  if last.since.micros() <= time {
+    last.active
+  } else {
+    in_force(entries[..entries.size - 1], time)
+  }
 }

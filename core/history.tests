@@ -4,11 +4,11 @@ fn History.due_at(edit self, now: Duration) -> List<Size> {
   require not @is_past(now)
 
   @advance(now)
-  @due.map(each => each.position)
+  @due().map(each => each.position)
 }
 
 test "rules are due from exactly one delay after they were recorded" {
-  var history = History(10s)
+  var history = History(10s, each(0s, 1h))
   history.record(only(1), 0s)
   history.record(only(2), 3s)
   expect history.due_at(10s - 1us) == []
@@ -19,35 +19,50 @@ test "rules are due from exactly one delay after they were recorded" {
 }
 
 test "of two records at one time, the later is the one in force" {
-  var history = History(10s)
+  var history = History(10s, each(0s, 1h))
   history.record(only(1), 5s)
   history.record(only(2), 5s)
   expect history.due_at(15s) == [2]
 }
 
 test "with no delay, rules are due at once" {
-  var history = History(0s)
+  var history = History(0s, each(0s, 1h))
   history.record(only(1), -5s)
   expect history.due_at(-5s) == [1]
 }
 
 test "times at the ends of their range are compared exactly" {
   longest = Duration.from_seconds(Int.max_value())
-  var history = History(longest)
+  var history = History(longest, each(0s, longest))
   history.record(only(1), -longest)
   history.record(only(2), longest)
   expect history.due_at(longest) == [1]
 }
 
 test "only one delay's worth is kept, even if there's never any feedback" {
-  var history = History(10s)
+  var history = History(10s, 0s)
   for second in 0..1000 { history.record(only(1), second * 1s) }
-  expect history.waiting.size == 10
+  expect history.entries.size == 11  // One is due, and ten are on their way.
+}
+
+test "an entry is kept for just as long as a result could reach it" {
+  delay = each(0s, 10s)
+  wait = each(0s, 60s)
+  var history = History(delay, wait)
+  history.record(only(1), 0s)
+  history.record(only(2), 5s)
+  if delay + wait > 0s {
+    history.advance(5s + delay + wait - 1us)
+    expect history.entries.size == 2
+    history.advance(5s + delay + wait)
+  }
+
+  expect history.entries.map(entry => entry.since) == [5s]
 }
 
 test "only the last of many records at one time is kept" {
-  var history = History(10s)
+  var history = History(10s, each(0s, 1h))
   for position in 0..1000 { history.record(only(position), 5s) }
-  expect history.waiting.size == 1
+  expect history.entries.size == 1
   expect history.due_at(15s) == [999]
 }
