@@ -1,5 +1,6 @@
 // Remembers which rules were active for as long as feedback or a result can be credited to them.
 
+import ./averaging { Shares, Tally }
 import ./blending { ActiveRule }
 
 // These rules were in force from `since` until the next entry's time.
@@ -52,6 +53,41 @@ pub fn History.due(self) -> [ActiveRule] {
   }
 
   @active_after(@due_count)
+}
+
+// The shares at a time, in microseconds.
+pub fn History.shares_at(self, time: Int) -> Shares { Shares.of(@active_after(@count_begun(time))) }
+
+// The mean shares from one time up to, but not including, another.
+pub fn History.shares_over(self, from: Int, to: Int, rule_count: Size) -> Shares {
+  proved require from < to
+
+  var tally = Tally(rule_count), count = @count_begun(from), reached = from
+  while @entries.get(count) is some(next) and next.since.micros() < to {
+    decreases @entries.size - count
+
+    tally.add(@active_after(count), next.since.micros() - reached)
+    reached = next.since.micros()
+    count += 1
+  }
+
+  tally.add(@active_after(count), to - reached)
+  tally.mean()
+}
+
+// How many entries had begun by this time. It's a binary search, which a Deque doesn't offer.
+fn History.count_begun(self, time: Int) -> Size {
+  claim have_begun(@entries.items(), result, time)
+
+  var low = 0, high = @entries.size
+  while low < high {
+    decreases high - low
+
+    middle = low + (high - low) / 2
+    if @entries[middle].since.micros() <= time { low = middle + 1 } else { high = middle }
+  }
+
+  low
 }
 
 // The rules in force when that many entries have begun.

@@ -66,3 +66,43 @@ test "only the last of many records at one time is kept" {
   expect history.entries.size == 1
   expect history.due_at(15s) == [999]
 }
+
+// Rule 2 is in force from 10 to 20 microseconds, then nobody, and then rule 0 from 30 on.
+fn interrupted() -> History {
+  var history = History(0s, 1s)
+  history.record(only(2), 10us)
+  history.record([], 20us)
+  history.record(only(0), 30us)
+  history
+}
+
+fn part(position: Size, share: F64) -> ActiveRule { ActiveRule { position, fit: share, share } }
+
+test "the shares at a time are those of the entry that was then in force" {
+  history = interrupted()
+  expect history.shares_at(each(9, 20, 29)) == Shares { active: [], uncredited: 1.0 }
+  expect history.shares_at(each(10, 19)) == Shares { active: only(2), uncredited: 0.0 }
+  expect history.shares_at(each(30, 1000)) == Shares { active: only(0), uncredited: 0.0 }
+}
+
+test "shares over a stretch are weighted by time, and come in the rules' order" {
+  expect interrupted().shares_over(5, 45, 3)
+    == Shares { active: [part(0, 0.375), part(2, 0.25)], uncredited: 0.375 }
+}
+
+test "a stretch includes its start, but not its end" {
+  history = interrupted()
+  expect history.shares_over(10, 20, 3) == Shares { active: only(2), uncredited: 0.0 }
+  expect history.shares_over(20, 30, 3) == Shares { active: [], uncredited: 1.0 }
+  expect history.shares_over(19, 21, 3) == Shares { active: [part(2, 0.5)], uncredited: 0.5 }
+}
+
+test "with no entries, a stretch is credited to nobody" {
+  expect History(0s, 1s).shares_over(-5, 5, 3) == Shares { active: [], uncredited: 1.0 }
+}
+
+test "a rule that acts alone has a share of exactly 1, however the stretch is divided" {
+  var history = History(0s, 1h)
+  for step in 0..100 { history.record(only(1), step * step * 7us) }
+  expect history.shares_over(3, 99_991, 2) == Shares { active: only(1), uncredited: 0.0 }
+}
