@@ -9,6 +9,7 @@ import ./core/controller
 import ./core/coverage
 import ./core/design
 import ./core/errors
+import ./core/receipts
 import ./core/rules
 import ./core/shapes
 
@@ -26,4 +27,6 @@ pub type Rule = rules.Rule
 pub type Decision = controller.Decision
 pub type Contribution = blending.Contribution
 pub type Uncovered = coverage.Uncovered
+pub type Receipt = receipts.Receipt
+pub type Credit = receipts.Credit
 pub type Error = errors.Error

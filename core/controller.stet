@@ -11,6 +11,7 @@ import ./errors { Error }
 import ./history { History }
 import ./learning { are_credited, credit }
 import ./readings { are_complete, arrange, values_of }
+import ./receipts { Receipt, credit_with_receipt }
 import ./restoring { are_free_outputs, are_restored, can_restore, free_outputs, restore_outputs }
 import ./rounding { amounts_add_up, amounts_make_command, shares_add_up, shares_make_one }
 import ./rules { Rule, are_declared_alike }
@@ -184,6 +185,39 @@ pub fn Controller.learn(edit self, error: F64, now: Duration) fails Error {
   if not error.is_finite() { fail :error_not_finite }
   @history.advance(now)
   credit(edit @rules, @history.due(), error, @learning_rate)
+}
+
+// Credits an error that was measured from `began` to `ended` to the rules that were in force one
+// response delay earlier, and nudges their outputs. A spot sample begins and ends at one time.
+// For a blended sample, each rule's share is its mean over that stretch of time.
+pub fn Controller.report(
+  edit self,
+  error: F64,
+  began: Duration,
+  ended: Duration,
+  now: Duration,
+) -> Receipt fails Error {
+  claim if fails { identical(self, old self) }
+  claim if succeeds { @history.has_advanced(old @history, now) }
+
+  if @history.is_past(now) { fail :time_went_back }
+  if not error.is_finite() { fail :error_not_finite }
+  if ended < began { fail :ends_before_it_begins }
+  if ended > now { fail :ends_after_now }
+
+  // These are in microseconds, since a difference of Durations is clamped.
+  if now.micros() - began.micros() > @history.longest_wait.micros() { fail :too_old }
+  from = began.micros() - @history.delay.micros()
+  to = ended.micros() - @history.delay.micros()
+
+  @history.advance(now)
+  shares = if from == to {
+    @history.shares_at(from)
+  } else {
+    @history.shares_over(from, to, @rules.size)
+  }
+
+  credit_with_receipt(edit @rules, shares, error, @learning_rate)
 }
 
 // Says that from `now` until the next decision, the controller's command isn't being followed, as

@@ -10,6 +10,9 @@ pub type Error =
   | unknown_rule(rule: Text)
   | locked_rule(rule: Text)
   | out_of_range(rule: Text)
+  | ends_before_it_begins
+  | ends_after_now
+  | too_old
 
 pub Error is Shown {
   fn text(self) -> Text {
@@ -23,6 +26,9 @@ pub Error is Shown {
       :unknown_rule(rule) => "there's no rule '{rule}'"
       :locked_rule(rule) => "'{rule}' is locked"
       :out_of_range(rule) => "the output for '{rule}' is outside its action's range"
+      :ends_before_it_begins => "the measurement ends before it begins"
+      :ends_after_now => "the measurement ends after now"
+      :too_old => "the measurement began more than the longest wait ago"
     }
   }
 }

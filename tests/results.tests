@@ -1,0 +1,166 @@
+// Results that come back late from a dosing plant's lab.
+
+import fuzzy { Action, Controller, Credit, Design, Input, Receipt, Term }
+
+const thin = "if feed is thin then dose"
+const thick = "if feed is thick then dose"
+const lumpy = "if feed is lumpy then flush"
+
+// This leaves out the longest wait.
+fn impatient() -> Design {
+  Design {
+    inputs: [
+      Input {
+        name: "feed",
+        terms: [
+          Term { name: "thin", shape: :triangle(-10.0, 0.0, 10.0) },
+          Term { name: "thick", shape: :triangle(0.0, 10.0, 20.0) },
+          Term { name: "lumpy", shape: :triangle(10.0, 20.0, 30.0) },
+        ],
+      },
+    ],
+    actions: [
+      Action { name: "dose", start: 50.0, low: 0.0, high: 100.0 },
+      Action { name: "flush", start: 80.0, low: 0.0, high: 100.0 },
+    ],
+    rules: [thin, thick],
+    locked_rules: [lumpy],
+    fallback: 25.0,
+    response_delay: 10m,
+    learning_rate: 2.0,
+  }
+}
+
+fn dosing() -> Design { Design { ..impatient(), longest_wait: 120m } }
+
+fn feed(edit doser: Controller, reading: F64, now: Duration) {
+  _ = doser.decide([("feed", reading)], now)
+}
+
+// The feed is thin at each of the first times.
+fn after_a_shift(design: Design, first_times: [Duration] = [0m]) -> Controller {
+  var doser = Controller(design)
+  for time in first_times { feed(edit doser, 0.0, time) }
+  feed(edit doser, 5.0, 20m)
+  feed(edit doser, 40.0, 40m)
+  feed(edit doser, 15.0, 50m)
+  doser.pause(70m)
+  feed(edit doser, 10.0, 80m)
+  doser
+}
+
+fn outputs(doser: Controller) -> List<F64> { doser.rules.map(rule => rule.output) }
+
+fn moved(rule: Str, share: F64, before: F64, after: F64) -> Credit {
+  Credit { rule, share, before, after, is_locked: false, is_cut_short: false }
+}
+
+fn cut_short(rule: Str, share: F64, before: F64, after: F64) -> Credit {
+  Credit { ..moved(rule, share, before, after), is_cut_short: true }
+}
+
+fn locked(share: F64) -> Credit {
+  Credit { ..moved(lumpy, share, 80.0, 80.0), is_locked: true }
+}
+
+fn receipt(take credits: List<Credit>, uncredited: F64 = 0.0) -> Receipt {
+  Receipt { credits, uncredited }
+}
+
+test "spot samples go to the decision in force one delay earlier, in any order" {
+  var doser = after_a_shift(dosing())
+  expect doser.report(4.0, 30m, 30m, now: 100m)
+    == receipt([moved(thin, 0.5, 50.0, 54.0), moved(thick, 0.5, 50.0, 54.0)])
+  expect doser.report(4.0, 29m, 29m, now: 100m) == receipt([moved(thin, 1.0, 54.0, 62.0)])
+  expect doser.report(4.0, 9m, 9m, now: 100m) == receipt([], uncredited: 1.0)
+  expect outputs(doser) == [62.0, 54.0, 80.0]
+}
+
+test "a blended sample is shared by time, and not by the number of decisions" {
+  times: List<Duration> = if each(false, true) { [0m] } else { [0m, 1m, 2m, 3m] }
+  var doser = after_a_shift(dosing(), times)
+  expect doser.report(8.0, 10m, 90m, now: 100m) == receipt(
+    [moved(thin, 0.375, 50.0, 56.0), moved(thick, 0.25, 50.0, 54.0), locked(0.125)],
+    uncredited: 0.25,
+  )
+
+  expect outputs(doser) == [56.0, 54.0, 80.0] and doser.gap_count == 1
+}
+
+test "a stretch may begin before the first decision, and leaves out one at its very end" {
+  var doser = after_a_shift(dosing())
+  expect doser.report(4.0, -10m, 30m, now: 100m)
+    == receipt([moved(thin, 0.5, 50.0, 54.0)], uncredited: 0.5)
+}
+
+test "results stop at the limits, and mix with ordinary feedback" {
+  var doser = after_a_shift(dosing())
+  expect doser.report(100.0, 10m, 90m, now: 100m).credits
+    == [cut_short(thin, 0.375, 50.0, 100.0), moved(thick, 0.25, 50.0, 100.0), locked(0.125)]
+  doser.learn(-5.0, 100m)
+  expect outputs(doser) == [100.0, 90.0, 80.0]
+  expect doser.report(-4.0, 29m, 29m, now: 100m) == receipt([moved(thin, 1.0, 100.0, 92.0)])
+}
+
+test "a result can be reported until exactly the longest wait after it began" {
+  var doser = after_a_shift(dosing())
+  expect doser.report(1.0, 10m, 90m, now: 131m) fails :too_old
+  expect doser.report(1.0, 10m, 10m, now: 130m + 1us) fails :too_old
+  expect doser.report(1.0, 10m, 10m, now: 130m) == receipt([moved(thin, 1.0, 50.0, 52.0)])
+  expect doser.decide([("feed", 0.0)], 129m) fails :time_went_back
+}
+
+test "a refusal gives the first reason that applies, and changes nothing" {
+  var doser = after_a_shift(dosing())
+  expect doser.report(F64.nan(), 60m, 50m, now: 79m) fails :time_went_back
+  expect doser.report(F64.nan(), 60m, 50m, now: 100m) fails :error_not_finite
+  expect doser.report(-F64.infinity(), 50m, 60m, now: 100m) fails :error_not_finite
+  expect doser.report(1.0, 120m, 110m, now: 100m) fails :ends_before_it_begins
+  expect doser.report(1.0, -30m, 101m, now: 100m) fails :ends_after_now
+  expect doser == after_a_shift(dosing())
+  feed(edit doser, 0.0, 80m)
+  expect Controller(Design { ..dosing(), longest_wait: -1m }) fails :bad_longest_wait
+}
+
+test "with no wait declared, only a sample that's measured now is accepted" {
+  var doser = after_a_shift(impatient()), fed_back = after_a_shift(impatient())
+  expect doser.report(4.0, 100m, 100m, now: 100m) == receipt([moved(thick, 1.0, 50.0, 58.0)])
+  fed_back.learn(4.0, 100m)
+  expect doser == fed_back
+  expect doser.report(4.0, 99m, 99m, now: 100m) fails :too_old
+}
+
+test "a rule that's already at its limit is listed, and cut short only if it's pushed further" {
+  var doser = after_a_shift(dosing())
+  expect doser.report(-F64.max_value(), 10m, 10m, 100m).credits == [cut_short(thin, 1.0, 50.0, 0.0)]
+  expect doser.report(-1.0, 10m, 10m, 100m).credits == [cut_short(thin, 1.0, 0.0, 0.0)]
+  expect doser.report(0.0, 10m, 10m, 100m).credits == [moved(thin, 1.0, 0.0, 0.0)]
+}
+
+test "a decision that was replaced at once isn't credited" {
+  var doser = Controller(dosing())
+  feed(edit doser, 0.0, 0m)
+  feed(edit doser, 10.0, 5m)
+  feed(edit doser, 0.0, 5m)
+  expect doser.report(1.0, 10m, 20m, now: 20m) == receipt([moved(thin, 1.0, 50.0, 52.0)])
+}
+
+test "a result nudges restored outputs, but nobody from before a restart" {
+  var doser = after_a_shift(dosing()), restarted = Controller(dosing())
+  doser.restore(Map.of_pairs([(thin, 20.0)]))
+  expect doser.report(1.0, 10m, 20m, now: 100m) == receipt([moved(thin, 1.0, 20.0, 22.0)])
+
+  restarted.restore(doser.learned())
+  feed(edit restarted, 0.0, 100m)
+  expect restarted.report(1.0, 80m, 120m, now: 120m)
+    == receipt([moved(thin, 0.25, 22.0, 22.5)], uncredited: 0.75)
+}
+
+test "times at the ends of their range aren't clamped" {
+  longest = Duration.from_seconds(Int.max_value())
+  var doser = Controller(Design { ..dosing(), response_delay: longest, longest_wait: longest })
+  feed(edit doser, 0.0, -longest)
+  expect doser.report(1.0, -longest / 2, longest / 2, now: longest / 2)
+    == receipt([moved(thin, 0.5, 50.0, 51.0)], uncredited: 0.5)
+  expect doser.report(1.0, -1us, longest, now: longest) fails :too_old
+}
