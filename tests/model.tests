@@ -1,6 +1,6 @@
 // Runs generated designs beside a plain model, which forgets nothing and calls none of the package.
 
-import fuzzy { Action, Contribution, Controller, Design, Input, Term, Uncovered }
+import fuzzy { Action, Contribution, Controller, Credit, Design, Input, Term, Uncovered }
 
 // The inputs have the same terms, one of each shape, and none of those fits a reading of 12.
 type Axis = w | x | y | z
@@ -23,8 +23,13 @@ data Written { clauses: Clauses, aim: Aim, is_locked: Bool }
 
 type Output = Int where -7 <= it <= 10
 
+type Seconds = Int where 0 <= it <= 12
+
+// A result from a lab. Its measurement ended `ago` seconds before it's reported.
+data Sample { error: Mistake, ago: Few, length: Seconds }
+
 // The rarer calls share one case, so that they don't crowd out decisions and their feedback.
-type Call = decide(Readings) | learn(Mistake) | pause | rare(RareCall)
+type Call = decide(Readings) | learn(Mistake) | report(Sample) | pause | rare(RareCall)
 
 type RareCall =
   | save
@@ -52,7 +57,7 @@ fn Written.is_same_rule(self, other: Written) -> Bool {
     and other.clauses.all(clause => @clauses.has(clause))
 }
 
-fn design_of(rules: [Written], delay: Few) -> Design {
+fn design_of(rules: [Written], delay: Few, wait: Seconds) -> Design {
   terms: List<Term> = [
     Term { name: "small", shape: :low(1.0, 5.0) },
     Term { name: "medium", shape: :triangle(1.0, 3.0, 7.0) },
@@ -73,6 +78,7 @@ fn design_of(rules: [Written], delay: Few) -> Design {
     fallback,
     response_delay: delay * 1s,
     learning_rate: rate,
+    longest_wait: wait * 1s,
   }
 }
 
@@ -165,15 +171,51 @@ fn Model.check_decision(edit self, decision: fuzzy.Decision, readings: Readings,
   expect decision.uncovered == uncovered.map(axis => uncovered_of(axis, readings))
 }
 
+// The shares that an error measured in this second is due to.
+fn Model.shares_behind(self, measured: Int) -> List<F64> {
+  found = @shares_by_second.last_where(((second, _)) => second + @delay <= measured)
+  found?.1 else []
+}
+
 fn Model.learn(edit self, error: F64, now: Int) {
-  (_, shares) = @shares_by_second.last_where(((second, _)) => second + @delay <= now) else return
-  for position, share in shares {
+  for position, share in @shares_behind(now) {
     rule = @rules[position]
     if share > 0.0 and not rule.is_locked {
       @outputs[position] =
         max(rule.aim.low, min(rule.aim.high, @outputs[position] + rate * share * error))
     }
   }
+}
+
+// Looks at each second of the measurement in turn. That rounds differently, so once a share is
+// seen to be near enough, the model goes on with the receipt's, and outputs still match exactly.
+fn Model.check_receipt(edit self, receipt: fuzzy.Receipt, error: F64, began: Int, ended: Int) {
+  seconds = List.filled_by(max(ended - began, 1), second => @shares_behind(began + second))
+  idle = seconds.count(shares => shares.all(share => share == 0.0))
+  expect receipt.uncredited == F64(idle) / F64(seconds.size)
+  expect (receipt.credits.sum(each => each.share) + receipt.uncredited).is_near(1.0, 1e-14)
+
+  var credits = List<Credit>()
+  for position, rule in @rules {
+    mean = seconds.sum(shares => shares.get(position) else 0.0) / F64(seconds.size)
+    if mean == 0.0 { continue }
+    share = receipt.credits.get(credits.size)?.share else 0.0
+    expect share.is_near(mean, 1e-14)
+
+    before = @outputs[position]
+    wanted = if rule.is_locked { before } else { before + rate * share * error }
+    @outputs[position] = max(rule.aim.low, min(rule.aim.high, wanted))
+    credits.push(Credit {
+      rule: rule.sentence(),
+      share,
+      before,
+      after: @outputs[position],
+      is_locked: rule.is_locked,
+      is_cut_short: @outputs[position] != wanted,
+    })
+  }
+
+  expect receipt.credits == credits
 }
 
 fn Model.new(rules: [Written], delay: Few) -> Model {
@@ -217,18 +259,27 @@ fn misuse(edit controller: Controller, readings: Readings, now: Int, latest: Int
   later = now * 1s + 1h
   expect controller.decide(named(readings)[1..], later) fails :missing_reading("w")
   expect controller.learn(F64.nan(), later) fails :error_not_finite
+  expect controller.report(F64.nan(), later, later, later) fails :error_not_finite
+  expect controller.report(1.0, later, later - 1us, later) fails :ends_before_it_begins
+  expect controller.report(1.0, later, later + 1us, later) fails :ends_after_now
 
   if latest is some(second) {
     earlier = second * 1s - 1us
     expect controller.decide(named(readings), earlier) fails :time_went_back
     expect controller.learn(1.0, earlier) fails :time_went_back
+    expect controller.report(1.0, earlier, earlier, earlier) fails :time_went_back
     expect controller.pause(earlier) fails :time_went_back
   }
 }
 
-test "a controller agrees with the model" (drawn: List<Written>, delay: Few, steps: List<Step>) {
+test "a controller agrees with the model" (
+  drawn: List<Written>,
+  delay: Few,
+  wait: Seconds,
+  steps: List<Step>,
+) {
   rules = in_order(drawn)
-  var controller = Controller(design_of(rules, delay)), model = Model(rules, delay)
+  var controller = Controller(design_of(rules, delay, wait)), model = Model(rules, delay)
   var saved = controller.learned(), now = 0
   var latest: Int? = none
   for step in steps {
@@ -240,6 +291,18 @@ test "a controller agrees with the model" (drawn: List<Written>, delay: Few, ste
       :learn(error) => {
         controller.learn(F64(error), now * 1s)
         model.learn(F64(error), now)
+      }
+      :report(sample) => {
+        error = F64(sample.error)
+        ended = now - sample.ago
+        began = ended - sample.length
+        if now - began > wait {
+          expect controller.report(error, began * 1s, ended * 1s, now * 1s) fails :too_old
+        } else {
+          receipt = controller.report(error, began * 1s, ended * 1s, now * 1s)
+          model.check_receipt(receipt, error, began, ended)
+          latest = now
+        }
       }
       :pause => {
         controller.pause(now * 1s)
@@ -257,7 +320,7 @@ test "a controller agrees with the model" (drawn: List<Written>, delay: Few, ste
         model.check_edited(edit controller, saved, position, F64(output))
       :rare(:restart) => {
         learned = controller.learned()
-        controller = Controller(design_of(rules, delay))
+        controller = Controller(design_of(rules, delay, wait))
         controller.restore(learned)
         model = Model { ..model, shares_by_second: [], gap_count: 0 }
         now = 0
@@ -286,10 +349,40 @@ test "a design is refused just when it has one rule twice" (
   if added is some(clause) { clauses.push(clause) }
   second = Written { clauses, aim: each(Aim.all), is_locked: each(false, true) }
   rules = [first] + others.first_items(3) + [second]
-  design = design_of(rules, 0)
+  design = design_of(rules, 0, 0)
   if in_order(rules).size < rules.size {
     expect Controller(design) fails :duplicate(_)
   } else {
     expect Controller(design).rules.size == rules.size
+  }
+}
+
+// Few generated samples are both accepted and span several decisions, so this tries all of them.
+test "every measurement within the wait agrees with the model" (
+  drawn: List<Written>,
+  delay: Few,
+  wait: Seconds,
+  decisions: List<(Few, Readings?)>,
+  error: Mistake,
+) {
+  rules = in_order(drawn)
+  var controller = Controller(design_of(rules, delay, wait)), model = Model(rules, delay), now = 0
+  for (seconds_later, call) in decisions {
+    now += seconds_later
+    if call is some(readings) {
+      model.check_decision(controller.decide(named(readings), now * 1s), readings, now)
+    } else {
+      controller.pause(now * 1s)
+      model.shares_by_second.push((now, []))
+    }
+  }
+
+  for began in now - wait..=now {
+    for ended in began..=now {
+      signed = F64(if ended % 2 == 0 { error } else { -error })
+      receipt = controller.report(signed, began * 1s, ended * 1s, now * 1s)
+      model.check_receipt(receipt, signed, began, ended)
+      expect controller.rules.map(rule => rule.output) == model.outputs
+    }
   }
 }
