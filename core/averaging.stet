@@ -23,18 +23,44 @@ pub type Tally {
   // All of the microseconds.
   length: F64 = 0.0,
 }
+  // Adding an Int to 1e40 is lost in rounding, so that's no limit on a stretch.
+  claim 0.0 <= @idle <= @length <= 1e40
+  claim every slot in @totals {
+    if slot is some(total) { 0.0 <= total.share <= @length }
+  }
 
-pub fn Tally.new(rule_count: Size) -> Tally { Tally { totals: List.filled(rule_count, none) } }
+pub fn Tally.new(rule_count: Size) -> Tally {
+  claim result.rule_count() == rule_count
+  claim every position in 0..rule_count { not result.has(position) }
+
+  Tally { totals: List.filled(rule_count, none) }
+}
 
 // Notes that these rules were in force for that many microseconds.
 pub fn Tally.add(edit self, active: [ActiveRule], micros: Int) {
-  proved require belong_to(active, @totals.size) and micros > 0
+  proved require belong_to(active, @rule_count()) and micros > 0
+
+  claim @rule_count() == (old self).rule_count() and @has_length()
+  claim every position in 0..@rule_count() {
+    @has(position) == ((old self).has(position) or includes(active, position))
+  }
 
   weight = F64(micros)
+  prove @length + weight <= 1e40
   @length += weight
   if active.is_empty() { @idle += weight }
-  for each in active {
+  for done, each in active {
+    invariant @totals.size == (old @totals).size
+    invariant every position, slot in @totals {
+      if includes(active[..done], position) {
+        slot is some(total) and 0.0 <= total.share <= @length
+      } else {
+        identical(slot, (old @totals)[position])
+      }
+    }
+
     total = @totals[each.position] else Total {}
+    proof stays_within(total.share, old @length, each.share, weight)
     @totals[each.position] = Total {
       fit: total.fit + each.fit * weight,
       share: total.share + each.share * weight,
@@ -44,13 +70,38 @@ pub fn Tally.add(edit self, active: [ActiveRule], micros: Int) {
 
 // Dividing only at the end gives a rule that always acted alone a share of exactly 1.
 pub fn Tally.mean(self) -> Shares {
-  proved require @length > 0.0
+  proved require @has_length()
+
+  claim belong_to(result.active, @rule_count()) and 0.0 <= result.uncredited <= 1.0
+  claim every position in 0..@rule_count() { includes(result.active, position) == @has(position) }
 
   var active = List<ActiveRule>()
   for position, slot in @totals {
+    invariant belong_to(active, position)
+    invariant every earlier in 0..position { includes(active, earlier) == @has(earlier) }
+
     total = slot else continue
+    prove 0.0 <= total.share / @length <= 1.0
     active.push(ActiveRule { position, fit: total.fit / @length, share: total.share / @length })
   }
 
   Shares { active, uncredited: @idle / @length }
+}
+
+pub spec fn Tally.rule_count(self) -> Int { @totals.size }
+
+pub spec fn Tally.has_length(self) -> Bool { @length > 0.0 }
+
+// Whether a rule has been active.
+pub spec fn Tally.has(self, position: Int) -> Bool {
+  @totals.get(position) is some(slot) and slot is not none
+}
+
+// Rounding never takes a total past the length, so a mean share is never above 1.
+proof fn stays_within(total: F64, length: F64, share: F64, weight: F64) {
+  require 0.0 <= total <= length <= 1e40, 0.0 <= share <= 1.0, 1.0 <= weight <= 1e19
+
+  claim 0.0 <= total + share * weight <= length + weight
+
+  prove 0.0 <= share * weight <= weight
 }

@@ -1,7 +1,7 @@
 // Remembers which rules were active for as long as feedback or a result can be credited to them.
 
 import ./averaging { Shares, Tally }
-import ./blending { ActiveRule }
+import ./blending { ActiveRule, belong_to, includes }
 
 // These rules were in force from `since` until the next entry's time.
 type Entry { since: Duration, active: List<ActiveRule> }
@@ -52,25 +52,52 @@ pub fn History.due(self) -> [ActiveRule] {
     identical(result, @active_at(now.micros() - @delay.micros()))
   }
 
+  proof {
+    if @now is some(now) {
+      last_begun_is_in_force(@entries.items(), @due_count, now.micros() - @delay.micros())
+    }
+  }
+
   @active_after(@due_count)
 }
 
 // The shares at a time, in microseconds.
-pub fn History.shares_at(self, time: Int) -> Shares { Shares.of(@active_after(@count_begun(time))) }
+pub fn History.shares_at(self, time: Int) -> Shares {
+  claim identical(result.active, @active_at(time))
+  claim result.uncredited == if result.active.is_empty() { 1.0 } else { 0.0 }
+
+  count = @count_begun(time)
+  proof last_begun_is_in_force(@entries.items(), count, time)
+  Shares.of(@active_after(count))
+}
 
 // The mean shares from one time up to, but not including, another.
 pub fn History.shares_over(self, from: Int, to: Int, rule_count: Size) -> Shares {
-  proved require from < to
+  proved require from < to and to - from <= Int.max_value()
+  proved require every time in from..to { belong_to(@active_at(time), rule_count) }
+
+  claim belong_to(result.active, rule_count) and 0.0 <= result.uncredited <= 1.0
+  claim every position in 0..rule_count {
+    includes(result.active, position) == @was_active_in(position, from, to)
+  }
 
   var tally = Tally(rule_count), count = @count_begun(from), reached = from
   while @entries.get(count) is some(next) and next.since.micros() < to {
+    invariant from <= reached < to and have_begun(@entries.items(), count, reached)
+    invariant tally.rule_count() == rule_count
+    invariant every position in 0..rule_count {
+      tally.has(position) == @was_active_in(position, from, reached)
+    }
+
     decreases @entries.size - count
 
+    proof stays_in_force(self, count, from, reached, next.since.micros())
     tally.add(@active_after(count), next.since.micros() - reached)
     reached = next.since.micros()
     count += 1
   }
 
+  proof stays_in_force(self, count, from, reached, to)
   tally.add(@active_after(count), to - reached)
   tally.mean()
 }
@@ -104,7 +131,7 @@ pub fn History.advance(edit self, now: Duration) {
   claim @has_advanced(old self, now)
 
   @now = now
-  catch_up(edit @entries, edit @due_count, now.micros() - @delay.micros(), @longest_wait)
+  catch_up(edit @entries, edit @due_count, now, @delay, @longest_wait)
 }
 
 // Notes that these rules are in force from `now` on.
@@ -115,22 +142,72 @@ pub fn History.record(edit self, take active: List<ActiveRule>, now: Duration) {
 
   // Of two entries at one time, the earlier was never in force.
   if @entries.last() is some(newest) and newest.since == now { @entries.pop_back() }
+  prove every time: Int {
+    identical(
+      in_force(@entries.items() + [Entry { since: now, active }], time),
+      if time >= now.micros() { active } else { (old self).active_at(time) },
+    )
+  }
+
   @entries.push_back(Entry { since: now, active })
   @now = now
-  catch_up(edit @entries, edit @due_count, now.micros() - @delay.micros(), @longest_wait)
+  catch_up(edit @entries, edit @due_count, now, @delay, @longest_wait)
 }
 
-// Counts on to the entry in force at the time `due`, and drops those that had ended a whole wait
-// before that. An entry is counted once and dropped once, so a long wait costs no more time.
-fn catch_up(edit entries: Deque<Entry>, edit due_count: Size, due: Int, longest_wait: Duration) {
+// Counts on to the entry in force one delay before `now`, and drops those that had ended a whole
+// wait before that. An entry is counted once and dropped once, so a long wait costs no more time.
+inline fn catch_up(
+  edit entries: Deque<Entry>,
+  edit due_count: Size,
+  now: Duration,
+  delay: Duration,
+  longest_wait: Duration,
+) {
+  spec oldest = now.micros() - delay.micros() - longest_wait.micros()
+
+  proved require longest_wait >= 0s and are_in_order(entries.items()) and due_count <= entries.size
+  proved require every at in 0..due_count {
+    entries[at].since.micros() <= now.micros() - delay.micros()
+  }
+
+  proved require every entry in entries { entry.since <= now }
+
+  claim are_in_order(entries.items()) and every entry in entries { entry.since <= now }
+  claim have_begun(entries.items(), due_count, now.micros() - delay.micros())
+  claim every next in 1..entries.size { entries[next].since.micros() > oldest }
+  claim every time: Int {
+    if time >= oldest {
+      identical(in_force(entries.items(), time), in_force((old entries).items(), time))
+    }
+  }
+
+  due = now.micros() - delay.micros()
   while entries.get(due_count) is some(next) and next.since.micros() <= due {
+    invariant due_count <= entries.size
+    invariant every at in 0..due_count { entries[at].since.micros() <= due }
     decreases entries.size - due_count
 
     due_count += 1
   }
 
   while entries.get(1) is some(next) and next.since.micros() <= due - longest_wait.micros() {
+    invariant are_in_order(entries.items()) and every entry in entries { entry.since <= now }
+    invariant have_begun(entries.items(), due_count, due)
+    invariant every time: Int {
+      if time >= oldest {
+        identical(in_force(entries.items(), time), in_force((old entries).items(), time))
+      }
+    }
+
     decreases entries.size
+
+    prove every time: Int {
+      if time >= oldest {
+        identical(in_force(entries.items()[1..], time), in_force(entries.items(), time))
+      }
+    } by {
+      oldest_is_superseded(entries.items(), time)
+    }
 
     entries.pop_front()
     due_count -= 1
@@ -174,6 +251,11 @@ pub spec fn History.recalls(self, time: Int) -> Bool {
 // The rules in force at a time that the history recalls.
 pub spec fn History.active_at(self, time: Int) -> [ActiveRule] { in_force(@entries.items(), time) }
 
+// Whether a rule was in force at any time from one up to, but not including, another.
+pub spec fn History.was_active_in(self, position: Int, from: Int, to: Int) -> Bool {
+  any time in from..to { includes(@active_at(time), position) }
+}
+
 // Whether each is later than the one before, and so was in force for some time.
 spec fn are_in_order(entries: [Entry]) -> Bool {
   every later in 0..entries.size {
@@ -193,5 +275,48 @@ spec fn in_force(entries: [Entry], time: Int) -> [ActiveRule] {
     last.active
   } else {
     in_force(entries[..entries.size - 1], time)
+  }
+}
+
+proof fn last_begun_is_in_force(entries: [Entry], count: Int, time: Int) {
+  require have_begun(entries, count, time)
+
+  claim identical(in_force(entries, time), if count == 0 { [] } else { entries[count - 1].active })
+
+  if count < entries.size {
+    last_begun_is_in_force(entries[..entries.size - 1], count, time)
+  }
+}
+
+proof fn oldest_is_superseded(entries: [Entry], time: Int) {
+  require entries.size >= 2 and entries[1].since.micros() <= time
+
+  claim identical(in_force(entries[1..], time), in_force(entries, time))
+
+  if entries.size > 2 { oldest_is_superseded(entries[..entries.size - 1], time) }
+}
+
+// Until the next entry begins, a stretch gains just the rules of the last one that has.
+proof fn stays_in_force(history: History, count: Int, from: Int, reached: Int, until: Int) {
+  spec entries = history.entries.items()
+
+  require from <= reached < until and have_begun(entries, count, reached)
+  require count == entries.size or until <= entries[count].since.micros()
+
+  claim identical(
+    history.active_at(reached),
+    if count == 0 { [] } else { entries[count - 1].active },
+  )
+  claim every position: Int {
+    history.was_active_in(position, from, until)
+      == (history.was_active_in(position, from, reached)
+        or includes(history.active_at(reached), position))
+  }
+
+  last_begun_is_in_force(entries, count, reached)
+  prove every time in reached..until {
+    identical(history.active_at(time), history.active_at(reached))
+  } by {
+    last_begun_is_in_force(entries, count, time)
   }
 }
