@@ -9,9 +9,9 @@ import ./coverage { Uncovered, are_uncovered, find_uncovered }
 import ./design { Design, DesignError, Input, are_worded_differently }
 import ./errors { Error }
 import ./history { History }
-import ./learning { are_credited, credit }
+import ./learning { are_credited, credit, follow_the_error }
 import ./readings { are_complete, arrange, values_of }
-import ./receipts { Receipt, credit_with_receipt }
+import ./receipts { Receipt, are_listed, credit_with_receipt }
 import ./restoring { are_free_outputs, are_restored, can_restore, free_outputs, restore_outputs }
 import ./rounding { amounts_add_up, amounts_make_command, shares_add_up, shares_make_one }
 import ./rules { Rule, are_declared_alike }
@@ -176,10 +176,7 @@ pub fn Controller.learn(edit self, error: F64, now: Duration) fails Error {
   claim if succeeds { @history.has_advanced(old @history, now) }
 
   // No rule is ever pushed the wrong way.
-  claim every position, before in old @rules {
-    (if error >= 0.0 { @rules[position].output >= before.output })
-      and if error <= 0.0 { @rules[position].output <= before.output }
-  }
+  claim follow_the_error(old @rules, @rules, error)
 
   if @history.is_past(now) { fail :time_went_back }
   if not error.is_finite() { fail :error_not_finite }
@@ -197,8 +194,66 @@ pub fn Controller.report(
   ended: Duration,
   now: Duration,
 ) -> Receipt fails Error {
+  spec first = began.micros() - (old @history).delay.micros()
+  spec end = first + max(ended.micros() - began.micros(), 1)
+
+  claim if (old @history).is_past(now) {
+    fails :time_went_back
+  } else if not error.is_finite() {
+    fails :error_not_finite
+  } else if ended.micros() < began.micros() {
+    fails :ends_before_it_begins
+  } else if now.micros() < ended.micros() {
+    fails :ends_after_now
+  } else if began.micros() + @history.longest_wait.micros() < now.micros() {
+    fails :too_old
+  } else {
+    succeeds
+  }
+
   claim if fails { identical(self, old self) }
   claim if succeeds { @history.has_advanced(old @history, now) }
+
+  // The receipt lists just the rules that were active, and no other rule changes.
+  claim if succeeds {
+    every position, rule in @rules {
+      result.lists(rule) == (old @history).was_active_in(position, first, end)
+    }
+  }
+
+  claim if succeeds {
+    every position, rule in @rules {
+      result.lists(rule) or identical(rule, (old @rules)[position])
+    }
+  }
+
+  claim if succeeds {
+    result.is_in_order_of(@rules) and 0.0 <= result.uncredited <= 1.0
+  }
+
+  // Each rule that's listed has moved once, by the share that's listed.
+  claim if succeeds {
+    every each in result.credits {
+      0.0 <= each.share <= 1.0 and any position, rule in @rules {
+        each.describes((old @rules)[position], rule, @learning_rate * each.share * error)
+      }
+    }
+  }
+
+  // A spot sample goes by the shares of one decision, or else wholly to nobody.
+  claim if succeeds and began == ended {
+    are_listed(
+      result.credits,
+      (old @history).active_at(first),
+      old @rules,
+      @rules,
+      error,
+      @learning_rate,
+    ) and result.uncredited == if result.credits.is_empty() { 1.0 } else { 0.0 }
+  }
+
+  // No rule is ever pushed the wrong way.
+  claim follow_the_error(old @rules, @rules, error)
 
   if @history.is_past(now) { fail :time_went_back }
   if not error.is_finite() { fail :error_not_finite }

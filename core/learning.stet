@@ -9,6 +9,7 @@ pub fn credit(edit rules: List<Rule>, active: [ActiveRule], error: F64, rate: F6
   proved require belong_to(active, rules.size) and error.is_finite() and rate.is_finite()
 
   claim are_credited(old rules, rules, active, error, rate)
+  claim if rate >= 0.0 { follow_the_error(old rules, rules, error) }
 
   for done, each in active {
     invariant are_credited(old rules, rules, active[..done], error, rate)
@@ -33,4 +34,12 @@ pub spec fn are_credited(
       each.position < after.size
         and after[each.position].is_nudged(before[each.position], rate * each.share * error)
     }
+}
+
+// Whether no output has moved against the error.
+pub spec fn follow_the_error(before: [Rule], after: [Rule], error: F64) -> Bool {
+  after.size == before.size and every position, rule in after {
+    (if error >= 0.0 { rule.output >= before[position].output })
+      and if error <= 0.0 { rule.output <= before[position].output }
+  }
 }

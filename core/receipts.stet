@@ -1,8 +1,8 @@
 // Credits a result, and says what that did.
 
 import ./averaging { Shares }
-import ./blending { belong_to }
-import ./learning { are_credited, credit }
+import ./blending { ActiveRule, belong_to }
+import ./learning { are_credited, credit, follow_the_error }
 import ./rules { Rule }
 
 pub data Receipt {
@@ -32,11 +32,16 @@ pub fn credit_with_receipt(
   proved require belong_to(shares.active, rules.size) and error.is_finite() and rate.is_finite()
 
   claim are_credited(old rules, rules, shares.active, error, rate)
+  claim if rate >= 0.0 { follow_the_error(old rules, rules, error) }
+  claim are_listed(result.credits, shares.active, old rules, rules, error, rate)
+  claim identical(result.uncredited, shares.uncredited)
 
   outputs = shares.active.map(each => rules[each.position].output)
   credit(edit rules, shares.active, error, rate)
   var credits = List<Credit>()
   for at, each in shares.active {
+    invariant are_listed(credits, shares.active[..at], old rules, rules, error, rate)
+
     rule = rules[each.position]
     wanted = outputs[at] + rate * each.share * error
     credits.push(Credit {
@@ -50,4 +55,48 @@ pub fn credit_with_receipt(
   }
 
   Receipt { credits, uncredited: shares.uncredited }
+}
+
+// Whether there's a credit for each active rule, with its share and what became of it.
+pub spec fn are_listed(
+  credits: [Credit],
+  active: [ActiveRule],
+  before: [Rule],
+  after: [Rule],
+  error: F64,
+  rate: F64,
+) -> Bool {
+  credits.size == active.size and every at, each in credits {
+    identical(each.share, active[at].share)
+      and before.get(active[at].position) is some(was)
+      and after.get(active[at].position) is some(rule)
+      and each.describes(was, rule, rate * each.share * error)
+  }
+}
+
+// Whether this gives a rule's real outputs, before and after it was nudged by `amount`.
+internal spec fn Credit.describes(self, before: Rule, after: Rule, amount: F64) -> Bool {
+  @rule == after.sentence
+    and identical(@before, before.output)
+    and identical(@after, after.output)
+    and after.is_nudged(before, amount)
+    and @is_locked == after.is_locked
+    and @is_cut_short == (not @is_locked and @after != @before + amount)
+}
+
+internal spec fn Receipt.lists(self, rule: Rule) -> Bool {
+  any each in @credits { each.rule == rule.sentence }
+}
+
+// Whether the credits come in the order of their rules, with none twice.
+internal spec fn Receipt.is_in_order_of(self, rules: [Rule]) -> Bool {
+  every at, first in @credits {
+    every next in at + 1..@credits.size {
+      every position, rule in rules {
+        if rule.sentence == first.rule {
+          every earlier in 0..=position { rules[earlier].sentence != @credits[next].rule }
+        }
+      }
+    }
+  }
 }
