@@ -3,7 +3,12 @@
 import ./core/controller { Controller }
 import ./core/design { Design }
 
-pub type Call = decide(List<(Text, F64)>) | learn(F64) | pause | restore(Map<Text, F64>)
+pub type Call =
+  | decide(List<(Text, F64)>)
+  | learn(F64)
+  | report(error: F64, began: Duration, ended: Duration)
+  | pause
+  | restore(Map<Text, F64>)
 
 pub data TimedCall { call: Call, now: Duration }
 
@@ -54,6 +59,76 @@ pub fn feedback_follows_its_decision(
   proof_only(spares_idle_rules and moves_by_shares)
 }
 
+// After any calls at all, a result lists a rule just if it applied one delay before some moment of
+// the measurement, and otherwise leaves it alone. That's judged by a log that forgets nothing.
+pub fn a_result_follows_its_decisions(
+  design: Design,
+  calls: [TimedCall],
+  position: Size,
+  error: F64,
+  began: Duration,
+  ended: Duration,
+  now: Duration,
+) -> ProofOnly<Bool> {
+  proved require position < design.rules.size + design.locked_rules.size
+
+  claim if succeeds { result }
+
+  var controller = Controller(design)
+  spec var log: [Logged] = []
+  for each in calls {
+    invariant position < controller.rules.size
+    invariant controller.response_delay() == design.response_delay
+    invariant every time: Int {
+      if controller.recalls(time) {
+        controller.was_active(position, time) == applied_at(log, time)
+      }
+    }
+
+    spec applies =
+      each.call is :decide(readings) and controller.applies(position, borrowed(readings))
+    make_call(edit controller, each) catch _ { continue }
+    if each.call is :decide(_) | :pause {
+      spec log = log + [Logged { since: each.now, applies }]
+    }
+  }
+
+  spec before = controller.rules[position]
+  receipt = controller.report(error, began, ended, now)
+  spec after = controller.rules[position]
+  spec first = began.micros() - design.response_delay.micros()
+  spec end = ended.micros() - design.response_delay.micros()
+  spec applied = applied_at(log, first) or any time in first..end { applied_at(log, time) }
+  proof_only(receipt.lists(after) == applied and (applied or identical(after, before)))
+}
+
+// A decision or a pause that was accepted, and whether one rule applied in it.
+data Logged { since: Duration, applies: Bool }
+
+spec fn applied_at(log: [Logged], time: Int) -> Bool {
+  last = log.last() else return false
+  if last.since.micros() <= time { last.applies } else { applied_at(log[..log.size - 1], time) }
+}
+
+// A spot sample that's measured now is refused just when feedback is, and leaves the very same
+// outputs, time and decisions.
+pub fn a_sample_measured_now_is_feedback(
+  controller: Controller,
+  error: F64,
+  now: Duration,
+) -> ProofOnly<Bool> {
+  claim result
+
+  var reported = copy controller, fed_back = copy controller
+  var is_report_refused = false, is_feedback_refused = false
+  { _ = reported.report(error, now, now, now) } catch _ { is_report_refused = true }
+  fed_back.learn(error, now) catch _ { is_feedback_refused = true }
+  prove is_report_refused == is_feedback_refused
+  prove every position, rule in reported.rules { rule.output == fed_back.rules[position].output }
+  prove identical(reported.rules, fed_back.rules)
+  proof_only(is_report_refused == is_feedback_refused and reported.is_in_state_of(fed_back))
+}
+
 // Whatever a controller has been through, a new one of the same design accepts all that it has
 // learned, and then has the very same rules.
 pub fn learning_survives_a_restart(design: Design, calls: [TimedCall]) -> ProofOnly<Bool> {
@@ -73,10 +148,14 @@ pub fn learning_survives_a_restart(design: Design, calls: [TimedCall]) -> ProofO
 
 fn make_call(edit controller: Controller, each: TimedCall) {
   match each.call {
-    :decide(readings) =>
-      _ = controller.decide(readings.map(reading => (reading.0[..], reading.1)), each.now)
+    :decide(readings) => _ = controller.decide(borrowed(readings), each.now)
     :learn(error) => controller.learn(error, each.now)
+    :report(error, began, ended) => _ = controller.report(error, began, ended, each.now)
     :pause => controller.pause(each.now)
     :restore(outputs) => controller.restore(outputs)
   }
+}
+
+fn borrowed(readings: [(Text, F64)]) -> List<(Str, F64)> {
+  readings.map(reading => (reading.0[..], reading.1))
 }

@@ -348,6 +348,17 @@ pub spec fn Controller.has_design_of(self, other: Controller) -> Bool {
     and are_declared_alike(other.rules, @rules)
 }
 
+// Whether no later call could tell the two apart.
+pub spec fn Controller.is_in_state_of(self, other: Controller) -> Bool {
+  @has_design_of(other)
+    and identical(@rules, other.rules)
+    and @gap_count == other.gap_count
+    and @history.now == other.history.now
+    and every time: Int {
+      if @recalls(time) { @recalls_as(other, time) }
+    }
+}
+
 spec fn Controller.is_built_from(self, design: Design) -> Bool {
   identical(@inputs, design.inputs)
     and identical(@fallback, design.fallback)

@@ -84,7 +84,7 @@ internal spec fn Credit.describes(self, before: Rule, after: Rule, amount: F64) 
     and @is_cut_short == (not @is_locked and @after != @before + amount)
 }
 
-internal spec fn Receipt.lists(self, rule: Rule) -> Bool {
+pub spec fn Receipt.lists(self, rule: Rule) -> Bool {
   any each in @credits { each.rule == rule.sentence }
 }
 

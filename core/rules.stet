@@ -44,9 +44,9 @@ internal fn Rule.set_output(edit self, output: F64) {
 internal spec fn Rule.is_nudged(self, before: Rule, amount: F64) -> Bool {
   wanted = before.output + amount
   if before.is_locked { return identical(self, before) }
-  if wanted > before.action.high { return @output == before.action.high }
-  if wanted < before.action.low { return @output == before.action.low }
-  @output == wanted
+  if wanted > before.action.high { return identical(@output, before.action.high) }
+  if wanted < before.action.low { return identical(@output, before.action.low) }
+  identical(@output, wanted)
 }
 
 // Whether the two differ in nothing but their outputs.
