@@ -1,6 +1,7 @@
 // Results that come back late from a dosing plant's lab.
 
 import fuzzy { Action, Controller, Credit, Design, Input, Receipt, Term }
+import random
 
 const thin = "if feed is thin then dose"
 const thick = "if feed is thick then dose"
@@ -163,4 +164,36 @@ test "times at the ends of their range aren't clamped" {
   expect doser.report(1.0, -longest / 2, longest / 2, now: longest / 2)
     == receipt([moved(thin, 0.5, 50.0, 51.0)], uncredited: 0.5)
   expect doser.report(1.0, -1us, longest, now: longest) fails :too_old
+}
+
+// The feed changes every hour, and the lab takes one to six hours over each hour's blended sample.
+// Returns how far off the doses were on the last of ten days.
+fn run_plant(seed: u64, is_measured_time_given: Bool) -> F64 {
+  var doser = Controller(Design { ..dosing(), learning_rate: 0.5, longest_wait: 8h })
+  var rng = random.new(seed), at_lab = List<(Int, Int, F64)>(), errors = List<F64>()
+  for hour in 0..240 {
+    now = hour * 1h
+    for (due, sampled, error) in at_lab {
+      if due != hour { continue }
+      if is_measured_time_given {
+        _ = doser.report(error, sampled * 1h + 10m, sampled * 1h + 70m, now)
+      } else {
+        doser.learn(error, now)
+      }
+    }
+
+    reading = rng.float() * 10.0
+    error = 30.0 + 4.0 * reading - doser.decide([("feed", reading)], now).command
+    errors.push(error.abs())
+    at_lab.push((hour + 2 + rng.below(6), hour, error))
+  }
+
+  errors.last_items(24).sum() / 24.0
+}
+
+test "a plant learns from late results when it's told when they were measured" {
+  // Blaming the wrong rules is a random walk, which now and then ends up near the right doses.
+  seeds = List.filled_by(20, seed => u64(seed))
+  expect seeds.all(seed => run_plant(seed, is_measured_time_given: true) < 0.5)
+  expect seeds.sum(seed => run_plant(seed, is_measured_time_given: false)) / 20.0 > 5.0
 }
