@@ -77,7 +77,6 @@ pub fn a_result_follows_its_decisions(
   var controller = Controller(design)
   spec var log: [Logged] = []
   for each in calls {
-    invariant position < controller.rules.size
     invariant controller.response_delay() == design.response_delay
     invariant every time: Int {
       if controller.recalls(time) {

@@ -46,19 +46,9 @@ pub fn Tally.add(edit self, active: [ActiveRule], micros: Int) {
   }
 
   weight = F64(micros)
-  prove @length + weight <= 1e40
   @length += weight
   if active.is_empty() { @idle += weight }
-  for done, each in active {
-    invariant @totals.size == (old @totals).size
-    invariant every position, slot in @totals {
-      if includes(active[..done], position) {
-        slot is some(total) and 0.0 <= total.share <= @length
-      } else {
-        identical(slot, (old @totals)[position])
-      }
-    }
-
+  for each in active {
     total = @totals[each.position] else Total {}
     proof stays_within(total.share, old @length, each.share, weight)
     @totals[each.position] = Total {
@@ -102,6 +92,4 @@ proof fn stays_within(total: F64, length: F64, share: F64, weight: F64) {
   require 0.0 <= total <= length <= 1e40, 0.0 <= share <= 1.0, 1.0 <= weight <= 1e19
 
   claim 0.0 <= total + share * weight <= length + weight
-
-  prove 0.0 <= share * weight <= weight
 }

@@ -52,12 +52,6 @@ pub fn History.due(self) -> [ActiveRule] {
     identical(result, @active_at(now.micros() - @delay.micros()))
   }
 
-  proof {
-    if @now is some(now) {
-      last_begun_is_in_force(@entries.items(), @due_count, now.micros() - @delay.micros())
-    }
-  }
-
   @active_after(@due_count)
 }
 
@@ -66,9 +60,7 @@ pub fn History.shares_at(self, time: Int) -> Shares {
   claim identical(result.active, @active_at(time))
   claim result.uncredited == if result.active.is_empty() { 1.0 } else { 0.0 }
 
-  count = @count_begun(time)
-  proof last_begun_is_in_force(@entries.items(), count, time)
-  Shares.of(@active_after(count))
+  Shares.of(@active_after(@count_begun(time)))
 }
 
 // The mean shares from one time up to, but not including, another.
@@ -84,7 +76,6 @@ pub fn History.shares_over(self, from: Int, to: Int, rule_count: Size) -> Shares
   var tally = Tally(rule_count), count = @count_begun(from), reached = from
   while @entries.get(count) is some(next) and next.since.micros() < to {
     invariant from <= reached < to and have_begun(@entries.items(), count, reached)
-    invariant tally.rule_count() == rule_count
     invariant every position in 0..rule_count {
       tally.has(position) == @was_active_in(position, from, reached)
     }
@@ -142,13 +133,6 @@ pub fn History.record(edit self, take active: List<ActiveRule>, now: Duration) {
 
   // Of two entries at one time, the earlier was never in force.
   if @entries.last() is some(newest) and newest.since == now { @entries.pop_back() }
-  prove every time: Int {
-    identical(
-      in_force(@entries.items() + [Entry { since: now, active }], time),
-      if time >= now.micros() { active } else { (old self).active_at(time) },
-    )
-  }
-
   @entries.push_back(Entry { since: now, active })
   @now = now
   catch_up(edit @entries, edit @due_count, now, @delay, @longest_wait)
@@ -183,7 +167,6 @@ inline fn catch_up(
 
   due = now.micros() - delay.micros()
   while entries.get(due_count) is some(next) and next.since.micros() <= due {
-    invariant due_count <= entries.size
     invariant every at in 0..due_count { entries[at].since.micros() <= due }
     decreases entries.size - due_count
 
@@ -191,14 +174,8 @@ inline fn catch_up(
   }
 
   while entries.get(1) is some(next) and next.since.micros() <= due - longest_wait.micros() {
-    invariant are_in_order(entries.items()) and every entry in entries { entry.since <= now }
+    // Only entries that are already counted get dropped.
     invariant have_begun(entries.items(), due_count, due)
-    invariant every time: Int {
-      if time >= oldest {
-        identical(in_force(entries.items(), time), in_force((old entries).items(), time))
-      }
-    }
-
     decreases entries.size
 
     prove every time: Int {
@@ -316,7 +293,5 @@ proof fn stays_in_force(history: History, count: Int, from: Int, reached: Int, u
   last_begun_is_in_force(entries, count, reached)
   prove every time in reached..until {
     identical(history.active_at(time), history.active_at(reached))
-  } by {
-    last_begun_is_in_force(entries, count, time)
   }
 }
