@@ -22,7 +22,7 @@ None.
 - If an input has a term such as "not hot", a rule with those words means that term, and not the opposite of "hot".
 - A rule can't be declared twice, however it's spaced, and even with its conditions in another order or repeated. The refusal names the later one, and locked rules come last.
 - A rule that can never apply, such as "if room is hot and room is cold", is accepted.
-- The longest wait is how long after a measurement begins its result can still be reported. It's zero unless declared, and a negative one is refused with its own reason.
+- A negative longest wait is refused with its own reason.
 
 **Decisions**
 - Only the rules that apply are listed in a decision's contributions. The rest contributed nothing.
@@ -35,13 +35,8 @@ None.
 
 **Feedback and results**
 - Time in a gap, in a pause or before the first decision is credited to nobody. That isn't a failure. Neither that part nor a locked rule's share is passed on to the other rules.
-- A spot sample begins and ends at one time. It's credited to the decision in force one response delay before that time, by that decision's shares.
-- A blended sample is credited to the stretch from one delay before it began up to, but not including, one delay before it ended. A rule's share is its mean share over that whole stretch, weighted by time.
-- A result moves each free rule once, from its present output, by the learning rate times its share times the error, as far as its range allows.
-- Results may come in any order, overlap or repeat, and mix with ordinary feedback. Each is one nudge. Later calls can't go back before a result's `now`.
-- A receipt lists each rule that was active at that time or in that stretch, once, in the controller's order. It also gives the part credited to nobody, which adds up to 1 with the shares, apart from rounding.
+- Later calls can't go back before an accepted result's `now`, even if it was credited to nobody.
 - Landing exactly on a limit isn't being cut short, and a locked rule is never cut short.
-- A result is refused for the first of these that applies: `now` goes back, the error isn't finite, the measurement ends before it begins, it ends after `now`, or it began more than the longest wait before `now`.
 - A controller keeps only the decisions that feedback or a result could still reach. A long wait doesn't slow decisions or ordinary feedback, and a result doesn't search through every decision that's kept.
 
 **Saving**

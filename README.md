@@ -1,6 +1,6 @@
 # fuzzy
 
-A Stet package for controllers that are written as overlapping rules in your own terms, and tuned by feedback within limits that you set. It blends the rules by how well each applies. When you report an error, it nudges the rules that were in force one response delay earlier. It uses no clock, files or network.
+A Stet package for controllers that are written as overlapping rules in your own terms, and tuned by feedback within limits that you set. It blends the rules by how well each applies. When you report an error, it nudges the rules that were in force one response delay earlier, even if a lab only tells you the error hours later. It uses no clock, files or network.
 
 Add it to a program with `stet add PATH/TO/THIS/FOLDER local/fuzzy`.
 
@@ -64,6 +64,7 @@ The demo tunes a simulated room from 2 degrees off its target to 0.3. Build it w
 | `Controller(design)` | Checks the design, and fails with a `DesignError` that names the mistake. |
 | `decide(readings, now)` | Returns the `command`, the `contributions` of the rules that apply, and the readings that are `uncovered`. If no rule applies, the command is the fallback, `is_gap()` is true and `gap_count` goes up. |
 | `learn(error, now)` | Finds the last decision at or before `now - response_delay`, and moves each of its rules by `learning_rate * share * error`, as far as its range allows. |
+| `report(error, began, ended, now)` | Does that for an error that was measured earlier, at one time or over a stretch, and returns a receipt. See below. |
 | `pause(now)` | Says that commands aren't being followed until the next decision, so that no rule is blamed for that stretch. Call it for manual control, or when `decide` refuses a dead sensor's reading. |
 | `learned()`, `restore(outputs)` | Give and take a Map from each free rule's sentence to its output, which you can save as JSON. |
 
@@ -71,7 +72,58 @@ The demo tunes a simulated room from 2 degrees off its target to 0.3. Build it w
 
 Each call of `learn` is one nudge, so if you call it twice as often, halve the rate. Start with a low one, since a rate that's too high for the delay makes the loop swing. A rule that only ever sees errors of one sign will creep to the end of its range, so choose ends that you could live with.
 
-A controller keeps one delay's worth of decisions. With 16,807 rules over five inputs, a decision and its feedback take about 0.5 ms. A decision's time grows with the square of the number of inputs, and is about 4 ms with 1,000.
+A controller keeps the decisions of one response delay plus the longest wait. With 16,807 rules over five inputs, a decision and its feedback take about 0.5 ms. A decision's time grows with the square of the number of inputs, and is about 4 ms with 1,000.
+
+## Results that come back late
+If errors come from a lab, declare a `longest_wait`, which is how long after a measurement begins its result can still be reported. Then give `report` the times when each measurement began and ended. Results may come in any order, overlap or repeat, and mix with `learn`. Each is one nudge.
+
+```stet
+import local/fuzzy { Action, Controller, Design, Input, Term }
+
+fn main() {
+  var doser = Controller(Design {
+    inputs: [
+      Input {
+        name: "feed",
+        terms: [
+          Term { name: "thin", shape: :triangle(-10.0, 0.0, 10.0) },
+          Term { name: "thick", shape: :triangle(0.0, 10.0, 20.0) },
+        ],
+      },
+    ],
+    actions: [Action { name: "dose", start: 50.0, low: 0.0, high: 100.0 }],
+    rules: ["if feed is thin then dose", "if feed is thick then dose"],
+    fallback: 25.0,
+    response_delay: 10m,
+    learning_rate: 2.0,
+    longest_wait: 6h,
+  })
+
+  _ = doser.decide([("feed", 0.0)], now: 0m)
+  _ = doser.decide([("feed", 10.0)], now: 30m)
+  doser.pause(now: 45m)
+
+  // A sample that was blended over an hour comes back hours later, and is 8 too weak.
+  receipt = doser.report(error: 8.0, began: 10m, ended: 70m, now: 4h)
+  for each in receipt.credits {
+    // Thin has 0.5 and goes from 50 to 58. Thick has 0.25 and goes from 50 to 54.
+    Console.print("{each.rule} has {each.share} and goes from {each.before} to {each.after}")
+  }
+
+  Console.print("{receipt.uncredited} goes to nobody")  // 0.25, for the pause
+
+  // A spot sample begins and ends at one time.
+  _ = doser.report(error: -1.0, began: 20m, ended: 20m, now: 5h)
+  Console.print("{doser.rules.map(rule => rule.output)}")  // [56, 54]
+}
+```
+
+- **A spot sample** is credited to the decision in force one response delay before it, by that decision's shares.
+- **A blended sample** is credited to the stretch from one delay before it began up to, but not including, one delay before it ended. A rule's share is its mean over that whole stretch, weighted by time.
+- **The receipt** has `credits` for the rules that were active, once each, in the controller's order. Each gives the `rule`, its `share`, its output `before` and `after`, `is_locked` and `is_cut_short`. The part in a gap, in a pause or before the first decision is `uncredited`. That and the shares add up to 1, apart from rounding.
+- **A refusal** is the first that applies of `:time_went_back`, `:error_not_finite`, `:ends_before_it_begins`, `:ends_after_now` and `:too_old`. The longest wait is zero unless it's declared, so without one, anything that began before `now` is too old.
+
+A long wait takes memory, but doesn't slow `decide` or `learn`. A result finds its place by a binary search, and a blended one then takes time for each decision in its stretch, and for each rule in the design. A week of decisions, one a second, and 100,000 spot samples take about 0.25 s with three rules.
 
 ## What's proved
 **Designs**
@@ -88,8 +140,14 @@ A controller keeps one delay's worth of decisions. With 16,807 rules over five i
 **Learning**
 - Feedback changes no rule but those that applied in the decision that was in force one response delay earlier, whatever was called in between. It moves each of those that's free by the amount above, with the share that the decision returned, and never against the error.
 - A locked rule keeps its starting output for ever.
-- Every output stays within its action's range, and is never NaN, whatever is learned or restored.
-- A controller keeps one decision from before the last response delay, and at most one for each time since.
+- Every output stays within its action's range, and is never NaN, whatever is learned, reported or restored.
+- A controller keeps at most one decision or pause from before the oldest time that feedback or a result could reach, and at most one for each time since.
+
+**Late results**
+- A receipt lists just the rules that applied one response delay before some moment of the measurement, whatever was called in between. They come once each, in the controller's order, and no other rule changes.
+- It gives each one's real output before and after, whether it's locked, and whether its range cut the move short. Each that's free moves once, by the learning rate times its listed share times the error, as far as its range allows, and never against the error.
+- A spot sample's shares are those of the decision that was in force. Its uncredited part is 1 if no rule is listed, and otherwise 0. For a blended sample, the shares and that part each lie from 0 to 1, but their values are only tested.
+- A spot sample that's measured now is refused just when `learn` would be, and leaves the very same outputs, time and remembered decisions, whatever the longest wait.
 
 **Saving**
 - `learned` returns the output of every free rule, and nothing else.
@@ -98,9 +156,10 @@ A controller keeps one delay's worth of decisions. With 16,807 rules over five i
 
 **Refusals**
 - `decide`, `learn` and `pause` refuse just bad readings, errors that aren't finite, and times that go back. `restore` refuses just an output that's out of range, or is for a rule that's unknown or locked.
+- `report` refuses for just the five reasons above, and gives the first that applies.
 - A call that's refused changes nothing.
 
 ## What isn't proved
-- **Only tested:** that a sound design is accepted, which other designs are refused (such as one that has a rule twice, with its conditions in another order), that your own term "not hot" comes before the opposite of "hot", which mistake a refusal names, and the order of the uncovered readings and their `terms`. Besides examples, generated designs of four inputs run beside a plain model, through every kind of call, and designs with odd names, shapes and numbers have to be accepted. A script checks that many names don't make a design slow to read.
+- **Only tested:** that a sound design is accepted, which other designs are refused (such as one that has a rule twice, with its conditions in another order), that your own term "not hot" comes before the opposite of "hot", which mistake a refusal names (apart from `report`'s), that a blended sample's shares are means over time and add up to 1 with the uncredited part, and the order of the uncovered readings and their `terms`. Besides examples, generated designs of four inputs run beside a plain model, through every kind of call, and designs with odd names, shapes and numbers have to be accepted. Scripts check that many names don't make a design slow to read, and what a long wait costs in time and memory.
 - **Checked at run time:** that the 64-bit gap count doesn't overflow.
-- **Not shown at all:** that learning will settle on your plant. The tests show that it helps on two simulated problems.
+- **Not shown at all:** that learning will settle on your plant. The tests show that it helps on three simulated problems.
