@@ -1,19 +1,21 @@
 # Notes
 
 ## Open questions
-None.
+1. Should `learned` save a rule that was locked by `lock`? The ticket treats it "like any other locked rule", and those aren't saved. But then a restart would lose the very output that the lock was meant to keep, which breaks rule 7. So it's saved.
+2. Should `restore` accept an entry that leaves a locked rule just where it is? For now it's refused, as it is for the design's locks. So after a lock, that same controller only takes back what `learned` returns once the rule's entry is dropped.
 
 ## Rules that must always hold
 1. Feedback never changes a rule that wasn't active one response delay before it.
-2. A locked rule never changes at all.
+2. A locked rule never changes at all. Once I've locked one, no later call on that controller changes its output.
 3. Whatever the feedback or the result, a rule's output stays within the range that I declared for it.
 4. When no rule applies, I get my fallback, and the gap is counted once.
 5. A command never goes beyond what the rules that apply ask for, and their contributions add up to it.
 6. A call that's refused changes nothing.
-7. All that I've learned can be saved, and a new controller of the same design takes it all back.
+7. All that I've learned can be saved, and a new controller of the same design takes it all back, even for a rule that I've since locked.
 8. A result never changes a rule that wasn't active one response delay before some moment of its measurement, whatever was called in between.
 9. A spot sample that's measured now does just what ordinary feedback does, whatever the longest wait.
 10. The receipt tells the truth: every output that changed is on it, with its real values before and after.
+11. Locking changes no output and locks no other rule, so the same readings give the same command just before and just after it.
 
 ## Other rules
 **Designs**
@@ -39,8 +41,15 @@ None.
 - Landing exactly on a limit isn't being cut short, and a locked rule is never cut short.
 - A controller keeps only the decisions that feedback or a result could still reach. A long wait doesn't slow decisions or ordinary feedback, and a result doesn't search through every decision that's kept.
 
+**Locking**
+- `lock` takes a rule's sentence exactly as the design wrote it, and refuses any other as an unknown rule. Locking a locked rule is accepted, and changes nothing.
+- A lock acts at once, even on errors and results for decisions from before it. They move the other rules as they would have.
+- The rule keeps its place in the controller's order, and the time, the gap count and the remembered decisions stay as they are.
+- There's no unlocking, and a new controller has only the design's locks.
+
 **Saving**
-- A sentence, as it's written, is its rule's name. So rewording, respacing or locking a rule makes `restore` refuse its saved output until the caller drops or renames that entry. Moving a term to another range goes unnoticed.
+- `learned` gives every rule that the design left free, even one that was locked before it had learned anything.
+- A sentence, as it's written, is its rule's name. So rewording, respacing or locking a rule, in the design or by `lock`, makes `restore` refuse its saved output until the caller drops or renames that entry. Moving a term to another range goes unnoticed.
 - `restore` sets all of the outputs that it's given or none, and refuses one that's for a locked rule or out of range.
 - The gap count and recent decisions aren't saved. After a restart, the time before the first new decision is credited to nobody.
 - `restore` leaves the gap count and recent decisions as they are, so errors and results that are still on their way nudge the restored outputs.
