@@ -1,42 +1,8 @@
 // Results that come back late from a dosing plant's lab.
 
-import fuzzy { Action, Controller, Credit, Design, Input, Receipt, Term }
+import fuzzy { Controller, Credit, Design, Receipt }
 import random
-
-const thin = "if feed is thin then dose"
-const thick = "if feed is thick then dose"
-const lumpy = "if feed is lumpy then flush"
-
-// This leaves out the longest wait.
-fn impatient() -> Design {
-  Design {
-    inputs: [
-      Input {
-        name: "feed",
-        terms: [
-          Term { name: "thin", shape: :triangle(-10.0, 0.0, 10.0) },
-          Term { name: "thick", shape: :triangle(0.0, 10.0, 20.0) },
-          Term { name: "lumpy", shape: :triangle(10.0, 20.0, 30.0) },
-        ],
-      },
-    ],
-    actions: [
-      Action { name: "dose", start: 50.0, low: 0.0, high: 100.0 },
-      Action { name: "flush", start: 80.0, low: 0.0, high: 100.0 },
-    ],
-    rules: [thin, thick],
-    locked_rules: [lumpy],
-    fallback: 25.0,
-    response_delay: 10m,
-    learning_rate: 2.0,
-  }
-}
-
-fn dosing() -> Design { Design { ..impatient(), longest_wait: 120m } }
-
-fn feed(edit doser: Controller, reading: F64, now: Duration) {
-  _ = doser.decide([("feed", reading)], now)
-}
+import ./dosing { cut_short, dosing, feed, impatient, lumpy, moved, outputs, thick, thin }
 
 // The feed is thin at each of the first times.
 fn after_a_shift(design: Design, first_times: [Duration] = [0m]) -> Controller {
@@ -48,16 +14,6 @@ fn after_a_shift(design: Design, first_times: [Duration] = [0m]) -> Controller {
   doser.pause(70m)
   feed(edit doser, 10.0, 80m)
   doser
-}
-
-fn outputs(doser: Controller) -> List<F64> { doser.rules.map(rule => rule.output) }
-
-fn moved(rule: Str, share: F64, before: F64, after: F64) -> Credit {
-  Credit { rule, share, before, after, is_locked: false, is_cut_short: false }
-}
-
-fn cut_short(rule: Str, share: F64, before: F64, after: F64) -> Credit {
-  Credit { ..moved(rule, share, before, after), is_cut_short: true }
 }
 
 fn locked(share: F64) -> Credit {
