@@ -38,7 +38,7 @@ pub type Controller {
   learning_rate: F64,
   history: History,
 
-  // The design's rules, and then its locked ones.
+  // The design's rules, and then its locked ones. `lock` doesn't change the order.
   pub readonly rules: List<Rule>,
 
   // How many decisions have returned the fallback.
@@ -287,7 +287,15 @@ pub fn Controller.pause(edit self, now: Duration) fails Error {
   @history.record([], now)
 }
 
-// Returns the output of each rule that isn't locked, by its sentence, for the caller to save.
+// Locks a rule at its present output for as long as this controller lasts, even against errors and
+// results that are still on their way. The sentence has to be exactly as the design wrote it.
+pub fn Controller.lock(edit self, sentence: Str) fails Error {
+  position = @rules.find_where(rule => rule.sentence == sentence) else fail :unknown_rule(sentence)
+  @rules[position].lock()
+}
+
+// Returns the output of each rule that the design left free, even if it's been locked since, by its
+// sentence, for the caller to save.
 pub fn Controller.learned(self) -> Map<Text, F64> {
   claim are_free_outputs(result, @rules)
 

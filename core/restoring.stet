@@ -3,6 +3,7 @@
 import ./errors { Error }
 import ./rules { Rule, are_declared_alike }
 
+// A rule that was locked while running is included, since a new controller needs its output.
 pub fn free_outputs(rules: [Rule]) -> Map<Text, F64> {
   proved require rules.all_distinct(rule => rule.sentence)
 
@@ -10,20 +11,20 @@ pub fn free_outputs(rules: [Rule]) -> Map<Text, F64> {
 
   var outputs = Map<Text, F64>()
   for rule in rules {
-    if not rule.is_locked { outputs[rule.sentence] = rule.output }
+    if not rule.is_locked_by_design { outputs[rule.sentence] = rule.output }
   }
 
   outputs
 }
 
-// Whether these are the outputs of all of the rules that aren't locked, and nothing else.
+// Whether these are the outputs of all of the rules that the design left free, and nothing else.
 pub spec fn are_free_outputs(outputs: Map<Text, F64>, rules: [Rule]) -> Bool {
   (every rule in rules {
-    rule.is_locked
+    rule.is_locked_by_design
       or (outputs.get(rule.sentence) is some(output) and identical(output, rule.output))
   })
     and every sentence, _ in outputs {
-      any rule in rules { rule.sentence == sentence and not rule.is_locked }
+      any rule in rules { rule.sentence == sentence and not rule.is_locked_by_design }
     }
 }
 

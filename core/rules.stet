@@ -1,4 +1,4 @@
-// A rule and its output. Only this module can write an output.
+// A rule and its output. Only this module can write an output or a lock.
 
 import ./conditions { Condition }
 import ./design { Action }
@@ -7,11 +7,12 @@ pub type Rule {
   pub readonly sentence: Text,
   internal readonly conditions: List<Condition>,
   pub readonly action: Action,
-  pub readonly is_locked: Bool,
+  internal readonly is_locked_by_design: Bool,
+  pub readonly is_locked: Bool,  // By the design, or since.
   pub readonly output: F64,
 }
   claim @action.is_valid() and @action.low <= @output <= @action.high
-  claim if @is_locked { identical(@output, @action.start) }
+  claim if @is_locked_by_design { @is_locked and identical(@output, @action.start) }
 
 internal fn Rule.new(
   sentence: Str,
@@ -21,7 +22,14 @@ internal fn Rule.new(
 ) -> Rule {
   proved require action.is_valid()
 
-  Rule { sentence, conditions, output: action.start, action, is_locked }
+  Rule {
+    sentence,
+    conditions,
+    output: action.start,
+    action,
+    is_locked_by_design: is_locked,
+    is_locked,
+  }
 }
 
 // Moves the output by `amount`, or as far as its range allows.
@@ -40,6 +48,8 @@ internal fn Rule.set_output(edit self, output: F64) {
 
   @output = output
 }
+
+internal fn Rule.lock(edit self) { @is_locked = true }
 
 internal spec fn Rule.is_nudged(self, before: Rule, amount: F64) -> Bool {
   wanted = before.output + amount
