@@ -35,6 +35,7 @@ type RareCall =
   | save
   | restore
   | restore_edited(Few, Output)  // One entry is set by hand, for a rule that may be locked or gone.
+  | lock(Few, Readings)          // The rule may be locked already, or not be there.
   | restart
   | misuse(Readings)
 
@@ -135,6 +136,11 @@ type Model {
   saved: List<F64>,
   shares_by_second: List<(Int, List<F64>)> = [],
   gap_count: Int = 0,
+  locked_since: Set<Int> = Set(),  // The positions that have been given to `lock`.
+}
+
+fn Model.is_locked(self, position: Int) -> Bool {
+  @rules[position].is_locked or @locked_since.has(position)
 }
 
 fn Model.check_decision(edit self, decision: fuzzy.Decision, readings: Readings, now: Int) {
@@ -180,7 +186,7 @@ fn Model.shares_behind(self, measured: Int) -> List<F64> {
 fn Model.learn(edit self, error: F64, now: Int) {
   for position, share in @shares_behind(now) {
     rule = @rules[position]
-    if share > 0.0 and not rule.is_locked {
+    if share > 0.0 and not @is_locked(position) {
       @outputs[position] =
         max(rule.aim.low, min(rule.aim.high, @outputs[position] + rate * share * error))
     }
@@ -203,14 +209,14 @@ fn Model.check_receipt(edit self, receipt: fuzzy.Receipt, error: F64, began: Int
     expect share.is_near(mean, 1e-14)
 
     before = @outputs[position]
-    wanted = if rule.is_locked { before } else { before + rate * share * error }
+    wanted = if @is_locked(position) { before } else { before + rate * share * error }
     @outputs[position] = max(rule.aim.low, min(rule.aim.high, wanted))
     credits.push(Credit {
       rule: rule.sentence(),
       share,
       before,
       after: @outputs[position],
-      is_locked: rule.is_locked,
+      is_locked: @is_locked(position),
       is_cut_short: @outputs[position] != wanted,
     })
   }
@@ -228,6 +234,39 @@ fn Model.free_outputs(self) -> Map<Text, F64> {
   Map.of_pairs(List.filled_by(free, position => (@rules[position].sentence(), @outputs[position])))
 }
 
+fn Model.check_lock(edit self, edit controller: Controller, position: Few, readings: Readings) {
+  rule = @rules.get(position) else {
+    expect controller.lock("gone") fails :unknown_rule("gone")
+    return
+  }
+
+  var before = copy controller
+  controller.lock(rule.sentence())
+  @locked_since.add(position)
+
+  var after = copy controller
+  expect after.decide(named(readings), 24h) == before.decide(named(readings), 24h)
+}
+
+// Checks that each rule that's been locked since the start refuses what was saved, and returns the
+// entries that are left once those are dropped.
+fn Model.drop_locked(self, edit controller: Controller, saved: Map<Text, F64>) -> Map<Text, F64> {
+  var rest = copy saved
+  for position, rule in @rules {
+    if rule.is_locked or not @is_locked(position) { continue }
+    expect controller.restore(rest) fails :locked_rule(name) and name == rule.sentence()
+    _ = rest.swap_remove(rule.sentence())
+  }
+
+  rest
+}
+
+fn Model.restore(edit self) {
+  for position, output in copy @saved {
+    if not @is_locked(position) { @outputs[position] = output }
+  }
+}
+
 fn Model.check_edited(
   edit self,
   edit controller: Controller,
@@ -235,7 +274,7 @@ fn Model.check_edited(
   position: Few,
   output: F64,
 ) {
-  var edited = copy saved
+  var edited = @drop_locked(edit controller, saved)
   rule = @rules.get(position) else {
     edited["gone"] = output
     expect controller.restore(edited) fails :unknown_rule("gone")
@@ -243,13 +282,13 @@ fn Model.check_edited(
   }
 
   edited[rule.sentence()] = output
-  if rule.is_locked {
+  if @is_locked(position) {
     expect controller.restore(edited) fails :locked_rule(name) and name == rule.sentence()
   } else if output < rule.aim.low or output > rule.aim.high {
     expect controller.restore(edited) fails :out_of_range(name) and name == rule.sentence()
   } else {
     controller.restore(edited)
-    @outputs = @saved
+    @restore()
     @outputs[position] = output
   }
 }
@@ -313,16 +352,18 @@ test "a controller agrees with the model" (
         model.saved = model.outputs
       }
       :rare(:restore) => {
-        controller.restore(saved)
-        model.outputs = model.saved
+        rest = model.drop_locked(edit controller, saved)
+        controller.restore(rest)
+        model.restore()
       }
       :rare(:restore_edited(position, output)) =>
         model.check_edited(edit controller, saved, position, F64(output))
+      :rare(:lock(position, readings)) => model.check_lock(edit controller, position, readings)
       :rare(:restart) => {
         learned = controller.learned()
         controller = Controller(design_of(rules, delay, wait))
         controller.restore(learned)
-        model = Model { ..model, shares_by_second: [], gap_count: 0 }
+        model = Model { ..model, shares_by_second: [], gap_count: 0, locked_since: Set() }
         now = 0
         latest = none
       }
@@ -330,6 +371,8 @@ test "a controller agrees with the model" (
     }
 
     expect controller.rules.map(rule => rule.output) == model.outputs
+    expect controller.rules.map(rule => rule.is_locked)
+      == List.filled_by(rules.size, position => model.is_locked(position))
     expect controller.learned() == model.free_outputs()
     expect controller.gap_count == model.gap_count
   }
@@ -363,6 +406,7 @@ test "every measurement within the wait agrees with the model" (
   delay: Few,
   wait: Seconds,
   decisions: List<(Few, Readings?)>,
+  locked: Few?,
   error: Mistake,
 ) {
   rules = in_order(drawn)
@@ -377,6 +421,7 @@ test "every measurement within the wait agrees with the model" (
     }
   }
 
+  if locked is some(position) { model.check_lock(edit controller, position, [4; 4]) }
   for began in now - wait..=now {
     for ended in began..=now {
       signed = F64(if ended % 2 == 0 { error } else { -error })
