@@ -1,5 +1,5 @@
 // Runs a rule for every combination of five inputs with seven terms, which is 16,807 rules, and has
-// them learn a function from errors that arrive 1,000 decisions late.
+// them learn a function from errors that arrive 1,000 decisions late. Then locks them all.
 
 import fuzzy { Action, Controller, Design, Input, Term }
 import random
@@ -60,4 +60,12 @@ fn main() {
   var restored = Controller(grid())
   restored.restore(controller.learned())
   if restored.rules != controller.rules { fail Wrong { what: "restoring lost an output" } }
+
+  sentences = controller.rules.map(rule => rule.sentence)
+  locking = Clock.monotonic()
+  for each in sentences { controller.lock(each) }
+  Console.print("each lock took {(Clock.monotonic() - locking) / sentences.size}")
+
+  controller.learn(1.0, steps * 1ms)
+  if controller.learned() != restored.learned() { fail Wrong { what: "a lock didn't hold" } }
 }
