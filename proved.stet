@@ -8,6 +8,7 @@ pub type Call =
   | learn(F64)
   | report(error: F64, began: Duration, ended: Duration)
   | pause
+  | lock(Text)
   | restore(Map<Text, F64>)
 
 pub data TimedCall { call: Call, now: Duration }
@@ -129,20 +130,58 @@ pub fn a_sample_measured_now_is_feedback(
 }
 
 // Whatever a controller has been through, a new one of the same design accepts all that it has
-// learned, and then has the very same rules.
+// learned, and then has the very same outputs, with only the design's locks. If no rule was
+// locked on the way, it has the very same rules.
 pub fn learning_survives_a_restart(design: Design, calls: [TimedCall]) -> ProofOnly<Bool> {
   claim result
 
   var restarted = Controller(design) catch _ { return proof_only(true) }
   var controller = copy restarted
-  for each in calls {
+  for done, each in calls {
     invariant controller.has_design_of(restarted)
+    invariant has_lock(calls[..done]) or controller.has_locks_of(restarted)
 
     make_call(edit controller, each) catch _ {}
   }
 
   restarted.restore(controller.learned()) catch _ { return proof_only(false) }
-  proof_only(identical(restarted.rules, controller.rules))
+  spec has_designed_locks = every position, rule in restarted.rules {
+    rule.is_locked == (position >= design.rules.size)
+  }
+
+  proof_only(
+    restarted.has_design_of(controller)
+      and restarted.has_outputs_of(controller)
+      and has_designed_locks
+      and (has_lock(calls) or identical(restarted.rules, controller.rules)),
+  )
+}
+
+spec fn has_lock(calls: [TimedCall]) -> Bool {
+  any each in calls { each.call is :lock(_) }
+}
+
+// After any calls at all, a rule that was locked is still locked, at the output that it had then.
+pub fn a_lock_holds_for_ever(
+  edit controller: Controller,
+  position: Size,
+  calls: [TimedCall],
+) -> ProofOnly<Bool> {
+  proved require position < controller.rules.size
+
+  claim succeeds and result
+
+  spec output = controller.rules[position].output
+  controller.lock(controller.rules[position].sentence)
+  spec locked = controller.rules[position]
+  for each in calls {
+    invariant position < controller.rules.size and identical(controller.rules[position], locked)
+
+    make_call(edit controller, each) catch _ {}
+  }
+
+  spec rule = controller.rules[position]
+  proof_only(rule.is_locked and identical(rule.output, output))
 }
 
 fn make_call(edit controller: Controller, each: TimedCall) {
@@ -151,6 +190,7 @@ fn make_call(edit controller: Controller, each: TimedCall) {
     :learn(error) => controller.learn(error, each.now)
     :report(error, began, ended) => _ = controller.report(error, began, ended, each.now)
     :pause => controller.pause(each.now)
+    :lock(sentence) => controller.lock(sentence)
     :restore(outputs) => controller.restore(outputs)
   }
 }

@@ -14,7 +14,7 @@ import ./readings { are_complete, arrange, values_of }
 import ./receipts { Receipt, are_listed, credit_with_receipt }
 import ./restoring { are_free_outputs, are_restored, can_restore, free_outputs, restore_outputs }
 import ./rounding { amounts_add_up, amounts_make_command, shares_add_up, shares_make_one }
-import ./rules { Rule, are_declared_alike }
+import ./rules { Rule, are_declared_alike, are_locked_alike, have_same_outputs }
 import ./sentences { read_sentence, says }
 import ./sums { equal_terms }
 import ./vocabulary { Vocabulary }
@@ -53,6 +53,12 @@ pub type Controller {
   }
   claim every pub method { @has_design_of(old self) }
   claim every pub method except [decide] { @gap_count == old @gap_count }
+  claim every pub method except [lock] { are_locked_alike(old @rules, @rules) }
+  claim every pub method {
+    every position, rule in old @rules {
+      if rule.is_locked { identical(@rules[position], rule) }
+    }
+  }
 
 pub fn Controller.new(design: Design) -> Controller fails DesignError {
   claim if succeeds { result.is_built_from(design) }
@@ -290,6 +296,23 @@ pub fn Controller.pause(edit self, now: Duration) fails Error {
 // Locks a rule at its present output for as long as this controller lasts, even against errors and
 // results that are still on their way. The sentence has to be exactly as the design wrote it.
 pub fn Controller.lock(edit self, sentence: Str) fails Error {
+  claim if (old @rules).any(rule => rule.sentence == sentence) {
+    succeeds
+  } else {
+    fails :unknown_rule(refused) and refused == sentence
+  }
+
+  claim if fails { identical(self, old self) }
+  claim identical(self, Controller { ..old self, rules: @rules })
+  claim have_same_outputs(old @rules, @rules)
+  claim every position, rule in @rules {
+    rule.is_locked == (rule.sentence == sentence or (old @rules)[position].is_locked)
+  }
+
+  claim if (old @rules).any(rule => rule.sentence == sentence and rule.is_locked) {
+    identical(self, old self)
+  }
+
   position = @rules.find_where(rule => rule.sentence == sentence) else fail :unknown_rule(sentence)
   @rules[position].lock()
 }
@@ -356,6 +379,14 @@ pub spec fn Controller.has_design_of(self, other: Controller) -> Bool {
     and are_declared_alike(other.rules, @rules)
 }
 
+pub spec fn Controller.has_locks_of(self, other: Controller) -> Bool {
+  are_locked_alike(other.rules, @rules)
+}
+
+pub spec fn Controller.has_outputs_of(self, other: Controller) -> Bool {
+  have_same_outputs(other.rules, @rules)
+}
+
 // Whether no later call could tell the two apart.
 pub spec fn Controller.is_in_state_of(self, other: Controller) -> Bool {
   @has_design_of(other)
@@ -379,6 +410,7 @@ spec fn Controller.is_built_from(self, design: Design) -> Bool {
     and @rules.map(rule => rule.sentence) == design.rules + design.locked_rules
     and every position, rule in @rules {
       rule.is_locked == (position >= design.rules.size)
+        and rule.is_locked_by_design == rule.is_locked
         and identical(rule.output, rule.action.start)
         and says(rule.sentence, rule.conditions, rule.action, design.inputs)
         and any action in design.actions { identical(action, rule.action) }

@@ -1,7 +1,7 @@
 // Shares an error out among the rules that are credited with it.
 
 import ./blending { ActiveRule, belong_to, includes }
-import ./rules { Rule, are_declared_alike }
+import ./rules { Rule, are_declared_alike, are_locked_alike }
 
 // Each rule moves in proportion to its share of the command, which is a step of gradient descent.
 // A locked rule's share isn't passed on to the others.
@@ -27,6 +27,7 @@ pub spec fn are_credited(
   rate: F64,
 ) -> Bool {
   are_declared_alike(before, after)
+    and are_locked_alike(before, after)
     and (every position, rule in after {
       includes(active, position) or identical(rule, before[position])
     })

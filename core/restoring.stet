@@ -1,7 +1,7 @@
 // Carries learned outputs from one run to the next.
 
 import ./errors { Error }
-import ./rules { Rule, are_declared_alike }
+import ./rules { Rule, are_declared_alike, are_locked_alike }
 
 // A rule that was locked while running is included, since a new controller needs its output.
 pub fn free_outputs(rules: [Rule]) -> Map<Text, F64> {
@@ -31,7 +31,7 @@ pub spec fn are_free_outputs(outputs: Map<Text, F64>, rules: [Rule]) -> Bool {
 pub fn restore_outputs(edit rules: List<Rule>, outputs: Map<Text, F64>) fails Error {
   claim succeeds == can_restore(old rules, outputs)
   claim if fails { identical(rules, old rules) }
-  claim are_declared_alike(old rules, rules)
+  claim are_declared_alike(old rules, rules) and are_locked_alike(old rules, rules)
   claim if succeeds { are_restored(old rules, rules, outputs) }
 
   sentences = Set.of(rules.map(rule => rule.sentence))

@@ -37,6 +37,7 @@ internal fn Rule.nudge(edit self, amount: F64) {
   proved require not amount.is_nan()
 
   claim @is_declared_as(old self) and @is_nudged(old self, amount)
+  claim @is_locked == old @is_locked
 
   if not @is_locked {
     @output = (@output + amount).clamp(@action.low, @action.high)
@@ -59,15 +60,25 @@ internal spec fn Rule.is_nudged(self, before: Rule, amount: F64) -> Bool {
   identical(@output, wanted)
 }
 
-// Whether the two differ in nothing but their outputs.
+// Whether the two differ in nothing but their outputs, and a lock that was added while running.
 internal spec fn Rule.is_declared_as(self, other: Rule) -> Bool {
   @sentence == other.sentence
     and identical(@conditions, other.conditions)
     and identical(@action, other.action)
-    and @is_locked == other.is_locked
+    and @is_locked_by_design == other.is_locked_by_design
 }
 
 internal spec fn are_declared_alike(before: [Rule], after: [Rule]) -> Bool {
   after.size == before.size
     and every position, rule in after { rule.is_declared_as(before[position]) }
+}
+
+internal spec fn are_locked_alike(before: [Rule], after: [Rule]) -> Bool {
+  after.size == before.size
+    and every position, rule in after { rule.is_locked == before[position].is_locked }
+}
+
+internal spec fn have_same_outputs(before: [Rule], after: [Rule]) -> Bool {
+  after.size == before.size
+    and every position, rule in after { identical(rule.output, before[position].output) }
 }
