@@ -1,5 +1,6 @@
 // Laws about several calls. This file is only here for its proofs, and users can't import it.
 
+import ./core/agreement { commands_agree, fits_agree }
 import ./core/controller { Controller }
 import ./core/design { Design }
 
@@ -182,6 +183,30 @@ pub fn a_lock_holds_for_ever(
 
   spec rule = controller.rules[position]
   proof_only(rule.is_locked and identical(rule.output, output))
+}
+
+// The same readings give the same command just before a lock and just after it.
+pub fn a_lock_keeps_the_command(
+  controller: Controller,
+  sentence: Str,
+  readings: [(Str, F64)],
+  now: Duration,
+) -> Bool {
+  claim if succeeds { result }
+
+  var before = copy controller, after = copy controller
+  after.lock(sentence)
+  expected = before.decide(readings, now)
+  decision = after.decide(readings, now) catch _ { return false }
+  proof fits_agree(before, after, readings, now.micros())
+  prove decision.contributions.size == expected.contributions.size
+  prove if not expected.is_gap() { decision.command == expected.command } by {
+    commands_agree(
+      expected.contributions, decision.contributions, expected.command, decision.command,
+    )
+  }
+
+  decision.command == expected.command
 }
 
 fn make_call(edit controller: Controller, each: TimedCall) {

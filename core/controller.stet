@@ -1,8 +1,8 @@
 // A running controller, which turns readings into commands and learns from errors.
 
 import ./blending {
-  Contribution, are_made_by, are_weighted_by_fit, belong_to, blend, contribution, find_active,
-  includes, is_between_outputs, is_clamped_sum,
+  ActiveRule, Contribution, are_made_by, are_weighted_by_fit, belong_to, blend, contribution,
+  find_active, includes, is_between_outputs, is_clamped_sum,
 }
 import ./conditions { are_met, are_sound, is_weakest_fit }
 import ./coverage { Uncovered, are_uncovered, find_uncovered }
@@ -47,6 +47,7 @@ pub type Controller {
   claim every input in @inputs { input.is_sound() }
   claim every rule in @rules { are_sound(rule.conditions, @inputs.size) }
   claim @rules.all_distinct(rule => rule.sentence)
+  claim @fallback.is_finite()
   claim @learning_rate.is_finite() and @learning_rate >= 0.0
   claim every time: Int {
     if @history.recalls(time) { belong_to(@history.active_at(time), @rules.size) }
@@ -345,6 +346,12 @@ pub spec fn Controller.applies(self, position: Int, readings: [(Str, F64)]) -> B
 pub spec fn Controller.response_delay(self) -> Duration { @history.delay }
 
 pub spec fn Controller.recalls(self, time: Int) -> Bool { @history.recalls(time) }
+
+internal spec fn Controller.active_at(self, time: Int) -> [ActiveRule] { @history.active_at(time) }
+
+internal spec fn Controller.arranged(self, readings: [(Str, F64)]) -> [F64] {
+  values_of(readings, @inputs)
+}
 
 pub spec fn Controller.was_active(self, position: Int, time: Int) -> Bool {
   includes(@history.active_at(time), position)
