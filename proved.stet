@@ -174,10 +174,7 @@ pub fn a_lock_holds_for_ever(
 
   spec output = controller.rules[position].output
   controller.lock(controller.rules[position].sentence)
-  spec locked = controller.rules[position]
   for each in calls {
-    invariant position < controller.rules.size and identical(controller.rules[position], locked)
-
     make_call(edit controller, each) catch _ {}
   }
 

@@ -32,11 +32,10 @@ pub proof fn fits_agree(first: Controller, second: Controller, readings: [(Str, 
   claim a.size == b.size
   claim every at, each in a { each.position == b[at].position and each.fit == b[at].fit }
 
+  // Each has the other's rules, and both are in order.
   prove every each in a { includes(b, each.position) }
   prove every each in b { includes(a, each.position) }
   same_members_sorted(a.map(each => each.position), b.map(each => each.position), (x, y) => x < y)
-  prove a.size == b.size
-  prove every at, each in a { each.position == b[at].position }
 }
 
 // The same fits and outputs leave room for only one command.
@@ -53,6 +52,5 @@ pub proof fn commands_agree(a: [Contribution], b: [Contribution], a_command: F64
   claim a_command == b_command
 
   equal_terms(a, b, each => each.fit, each => each.fit)
-  prove every at, each in a { identical(each.share, b[at].share) }
   equal_terms(a, b, each => each.amount, each => each.amount)
 }
