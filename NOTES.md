@@ -41,12 +41,6 @@
 - Landing exactly on a limit isn't being cut short, and a locked rule is never cut short.
 - A controller keeps only the decisions that feedback or a result could still reach. A long wait doesn't slow decisions or ordinary feedback, and a result doesn't search through every decision that's kept.
 
-**Locking**
-- `lock` takes a rule's sentence exactly as the design wrote it, and refuses any other as an unknown rule. Locking a locked rule is accepted, and changes nothing.
-- A lock acts at once, even on errors and results for decisions from before it. They move the other rules as they would have.
-- The rule keeps its place in the controller's order, and the time, the gap count and the remembered decisions stay as they are.
-- There's no unlocking, and a new controller has only the design's locks.
-
 **Saving**
 - `learned` gives every rule that the design left free, even one that was locked before it had learned anything.
 - A sentence, as it's written, is its rule's name. So rewording, respacing or locking a rule, in the design or by `lock`, makes `restore` refuse its saved output until the caller drops or renames that entry. Moving a term to another range goes unnoticed.

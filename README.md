@@ -66,7 +66,8 @@ The demo tunes a simulated room from 2 degrees off its target to 0.3. Build it w
 | `learn(error, now)` | Finds the last decision at or before `now - response_delay`, and moves each of its rules by `learning_rate * share * error`, as far as its range allows. |
 | `report(error, began, ended, now)` | Does that for an error that was measured earlier, at one time or over a stretch, and returns a receipt. See below. |
 | `pause(now)` | Says that commands aren't being followed until the next decision, so that no rule is blamed for that stretch. Call it for manual control, or when `decide` refuses a dead sensor's reading. |
-| `learned()`, `restore(outputs)` | Give and take a Map from each free rule's sentence to its output, which you can save as JSON. |
+| `lock(sentence)` | Keeps one rule at its present output from now on. See below. |
+| `learned()`, `restore(outputs)` | Give and take a Map from sentence to output, for each rule that the design left free. You can save it as JSON. |
 
 `now` is the time since any fixed start, such as `Clock.monotonic() - started`, and can't go back. An error is positive when the command should have been higher, which is target minus measured for a heater, and the reverse for a cooler.
 
@@ -125,6 +126,54 @@ fn main() {
 
 A long wait takes memory, but doesn't slow `decide` or `learn`. A result finds its place by a binary search, and a blended one then takes time for each decision in its stretch, and for each rule in the design. A week of decisions, one a second, and 100,000 spot samples take about 0.25 s with three rules.
 
+## Locking a rule while it runs
+Once a rule has learned a good output, `lock` keeps it there. Give it the rule's sentence, exactly as the design wrote it. Any other is refused as `:unknown_rule`, and locking a locked rule changes nothing.
+
+```stet
+import local/fuzzy { Action, Controller, Design, Input, Term }
+
+fn main() {
+  design = Design {
+    inputs: [
+      Input {
+        name: "feed",
+        terms: [
+          Term { name: "thin", shape: :triangle(-10.0, 0.0, 10.0) },
+          Term { name: "thick", shape: :triangle(0.0, 10.0, 20.0) },
+        ],
+      },
+    ],
+    actions: [Action { name: "dose", start: 50.0, low: 0.0, high: 100.0 }],
+    rules: ["if feed is thin then dose", "if feed is thick then dose"],
+    fallback: 25.0,
+    response_delay: 10m,
+    learning_rate: 2.0,
+    longest_wait: 2h,
+  }
+
+  var doser = Controller(design)
+  _ = doser.decide([("feed", 5.0)], now: 0m)
+  doser.learn(error: 4.0, now: 10m)  // Both rules go from 50 to 54.
+  doser.lock("if feed is thin then dose")
+
+  // This result is for a decision from before the lock, and still moves only the free rule.
+  _ = doser.report(error: 8.0, began: 10m, ended: 10m, now: 1h)
+  Console.print("{doser.rules.map(rule => rule.output)}")  // [54, 62]
+
+  // The output is saved, but the lock isn't. After a restart, restore first and then lock again.
+  var restarted = Controller(design)
+  restarted.restore(doser.learned())
+  restarted.lock("if feed is thin then dose")
+  Console.print("{restarted.rules.map(rule => rule.output)}")  // [54, 62]
+}
+```
+
+- **It's then like any other locked rule.** It's still blended, its share isn't passed on, receipts and `rules` show `is_locked`, and `restore` refuses an output for it. It keeps its place in the controller's order.
+- **But `learned` still gives its output,** so that a new controller can take it back. To `restore` a saved Map into the controller that has the lock, drop that rule's entry first.
+- **There's no unlocking.** A lock lasts as long as its controller. Moving the sentence to `locked_rules` isn't the same, since that locks it at its action's `start`.
+
+`lock` searches the rules in order, which takes about 0.05 ms with 16,807.
+
 ## What's proved
 **Designs**
 - In a design that's accepted, no sentence is there twice, however it's spaced, and each rule has just the conditions and the action that its sentence spells.
@@ -139,7 +188,7 @@ A long wait takes memory, but doesn't slow `decide` or `learn`. A result finds i
 
 **Learning**
 - Feedback changes no rule but those that applied in the decision that was in force one response delay earlier, whatever was called in between. It moves each of those that's free by the amount above, with the share that the decision returned, and never against the error.
-- A locked rule keeps its starting output for ever.
+- A rule that the design locks keeps its starting output for ever.
 - Every output stays within its action's range, and is never NaN, whatever is learned, reported or restored.
 - A controller keeps at most one decision or pause from before the oldest time that feedback or a result could reach, and at most one for each time since.
 
@@ -149,17 +198,22 @@ A long wait takes memory, but doesn't slow `decide` or `learn`. A result finds i
 - A spot sample's shares are those of the decision that was in force. Its uncredited part is 1 if no rule is listed, and otherwise 0. For a blended sample, the shares and that part each lie from 0 to 1, but their values are only tested.
 - A spot sample that's measured now is refused just when `learn` would be, and leaves the very same outputs, time and remembered decisions, whatever the longest wait.
 
+**Locking**
+- Once you've locked a rule, it stays locked and keeps its output, whatever is called afterward.
+- `lock` locks just the rule that it names, and changes no output, nor the rules' order, the time, the gap count or the remembered decisions. The same readings give the same command just before and just after it.
+- Locking a locked rule changes nothing. No other call locks or unlocks a rule, and a new controller has only the design's locks.
+
 **Saving**
-- `learned` returns the output of every free rule, and nothing else.
+- `learned` returns the output of every rule that the design left free, even if it's been locked since, and nothing else.
 - `restore` sets the outputs that it's given, and changes nothing else.
 - After any calls at all, a new controller of the same design accepts what `learned` returns, and then has the very same outputs. Taking that Map through JSON is only tested.
 
 **Refusals**
-- `decide`, `learn` and `pause` refuse just bad readings, errors that aren't finite, and times that go back. `restore` refuses just an output that's out of range, or is for a rule that's unknown or locked.
+- `decide`, `learn` and `pause` refuse just bad readings, errors that aren't finite, and times that go back. `restore` refuses just an output that's out of range, or is for a rule that's unknown or locked. `lock` refuses just a sentence that isn't a rule's, as an unknown rule.
 - `report` refuses for just the five reasons above, and gives the first that applies.
 - A call that's refused changes nothing.
 
 ## What isn't proved
-- **Only tested:** that a sound design is accepted, which other designs are refused (such as one that has a rule twice, with its conditions in another order), that your own term "not hot" comes before the opposite of "hot", which mistake a refusal names (apart from `report`'s), that a blended sample's shares are means over time and add up to 1 with the uncredited part, and the order of the uncovered readings and their `terms`. Besides examples, generated designs of four inputs run beside a plain model, through every kind of call, and designs with odd names, shapes and numbers have to be accepted. Scripts check that many names don't make a design slow to read, and what a long wait costs in time and memory.
+- **Only tested:** that a sound design is accepted, which other designs are refused (such as one that has a rule twice, with its conditions in another order), that your own term "not hot" comes before the opposite of "hot", which mistake a refusal names (apart from `report`'s and `lock`'s), that a blended sample's shares are means over time and add up to 1 with the uncredited part, and the order of the uncovered readings and their `terms`. Besides examples, generated designs of four inputs run beside a plain model, through every kind of call, and designs with odd names, shapes and numbers have to be accepted. Scripts check that many names don't make a design slow to read, and what a long wait costs in time and memory.
 - **Checked at run time:** that the 64-bit gap count doesn't overflow.
 - **Not shown at all:** that learning will settle on your plant. The tests show that it helps on three simulated problems.
