@@ -181,39 +181,56 @@ fn main() {
 **Decisions**
 - A term fits fully at its top, not at all outside its range, and by a straight line along each slope. A `not` fits by 1 minus that, and a rule fits as well as its weakest condition.
 - When no rule applies, the command is the fallback and the gap count goes up by one. Nothing else changes that count.
-- Otherwise the contributions name just the rules that apply, once each, and the command lies between their lowest and highest outputs. Each share is the rule's fit over the total fit, and each amount is that share of its output.
-- The command is the sum of the amounts, unless that sum has passed the highest or the lowest output, and then it's that output.
-- Only rounding can cause that. When n rules apply, the sum is off by at most n × 1e-13 of the largest output's size (taken as at least 1e-30), and the shares miss 1 by at most n × 4e-15. This bound is proved while no output is beyond ±1e30, some rule fits by at least 1e-30, and at most a billion rules apply. A few fits and outputs far beyond those limits are tested. At the very ends of F64's range, the amounts can add up to 0 or infinity, though the command still lies between the outputs.
-- The uncovered readings are all of them in a gap, and otherwise just those that meet no condition of any rule.
+- Otherwise the contributions name just the rules that apply, once each, and the command lies between their lowest and highest outputs. Each contribution's `share` is its rule's fit over the total fit, and its `amount` is that share of the rule's output.
+- The amounts add up to the command, and the shares add up to 1, apart from rounding (see below).
+- In a gap, every reading is listed as uncovered. Otherwise a reading is listed just when it meets no condition of any rule.
 
 **Learning**
-- Feedback changes no rule but those that applied in the decision that was in force one response delay earlier, whatever was called in between. It moves each of those that's free by the amount above, with the share that the decision returned, and never against the error.
+- `learn` changes only the rules that applied in the decision that was in force one response delay earlier, whatever was called in between.
+- Unless it's locked, each of those moves by `learning_rate * share * error`, as far as its range allows, and never against the error. The share is the one that the decision returned.
 - A rule that the design locks keeps its starting output for ever.
 - Every output stays within its action's range, and is never NaN, whatever is learned, reported or restored.
-- A controller keeps at most one decision or pause from before the oldest time that feedback or a result could reach, and at most one for each time since.
+- A controller forgets each decision or pause once no feedback or result could reach it, and keeps only the last of those made at the same time.
 
 **Late results**
 - A receipt lists just the rules that applied one response delay before some moment of the measurement, whatever was called in between. They come once each, in the controller's order, and no other rule changes.
-- It gives each one's real output before and after, whether it's locked, and whether its range cut the move short. Each that's free moves once, by the learning rate times its listed share times the error, as far as its range allows, and never against the error.
-- A spot sample's shares are those of the decision that was in force. Its uncredited part is 1 if no rule is listed, and otherwise 0. For a blended sample, the shares and that part each lie from 0 to 1, but their values are only tested.
+- The receipt gives each listed rule's real output before and after, whether it's locked, and whether its range cut the move short.
+- Each listed rule moves once, as it would for `learn`, but by the share on the receipt.
+- A spot sample's shares are those of the decision that was in force one response delay before it. Its uncredited part is 1 if no rule is listed, and otherwise 0.
+- A blended sample's shares and its uncredited part each lie from 0 to 1. That they're the right means over time, and add up to 1, is only tested.
 - A spot sample that's measured now is refused just when `learn` would be, and leaves the very same outputs, time and remembered decisions, whatever the longest wait.
 
 **Locking**
-- Once you've locked a rule, it stays locked and keeps its output, whatever is called afterward.
+- Once you've locked a rule, it stays locked and keeps its output, whatever is called on that controller afterward.
 - `lock` locks just the rule that it names, and changes no output, nor the rules' order, the time, the gap count or the remembered decisions. The same readings give the same command just before and just after it.
 - Locking a locked rule changes nothing. No other call locks or unlocks a rule, and a new controller has only the design's locks.
 
 **Saving**
 - `learned` returns the output of every rule that the design left free, even if it's been locked since, and nothing else.
 - `restore` sets the outputs that it's given, and changes nothing else.
-- After any calls at all, a new controller of the same design accepts what `learned` returns, and then has the very same outputs. Taking that Map through JSON is only tested.
+- After any calls at all, a new controller of the same design accepts what `learned` returns, and then has the very same outputs. It doesn't get the locks that `lock` added. Taking that Map through JSON is only tested.
 
 **Refusals**
-- `decide`, `learn` and `pause` refuse just bad readings, errors that aren't finite, and times that go back. `restore` refuses just an output that's out of range, or is for a rule that's unknown or locked. `lock` refuses just a sentence that isn't a rule's, as an unknown rule.
-- `report` refuses for just the five reasons above, and gives the first that applies.
+- `decide`, `learn` and `pause` refuse a time that goes back. Beyond that, `decide` refuses just a reading that's missing, repeated, not finite or for an unknown input, and `learn` just an error that isn't finite.
+- `restore` refuses just an output that's out of range, or is for a rule that's unknown or locked.
+- `lock` refuses just a sentence that isn't one of the rules, as `:unknown_rule`.
+- `report` refuses for just the five reasons under "Results that come back late", and gives the first that applies.
 - A call that's refused changes nothing.
 
+**Rounding**
+- The command is exactly the sum of the amounts, unless rounding takes that sum past the highest or the lowest output. Then it's that output.
+- When n rules apply, the sum and the command differ by at most n × 1e-13 times the largest output's size, or times 1e-30 if that's more. The shares' sum is within n × 4e-15 of 1.
+- Those bounds are proved while no output is beyond ±1e30, some rule fits by at least 1e-30, and at most a billion rules apply. Beyond that, only a few cases are tested. At the very ends of F64's range, the amounts can add up to 0 or infinity, though the command still lies between the outputs.
+
 ## What isn't proved
-- **Only tested:** that a sound design is accepted, which other designs are refused (such as one that has a rule twice, with its conditions in another order), that your own term "not hot" comes before the opposite of "hot", which mistake a refusal names (apart from `report`'s and `lock`'s), that a blended sample's shares are means over time and add up to 1 with the uncredited part, and the order of the uncovered readings and their `terms`. Besides examples, generated designs of four inputs run beside a plain model, through every kind of call, and designs with odd names, shapes and numbers have to be accepted. Scripts check that many names don't make a design slow to read, and what a long wait costs in time and memory.
-- **Checked at run time:** that the 64-bit gap count doesn't overflow.
-- **Not shown at all:** that learning will settle on your plant. The tests show that it helps on three simulated problems.
+**Only tested**, besides blended shares and saving through JSON:
+- That a sound design is accepted, and that other mistakes are refused, such as the same rule twice with its conditions in another order.
+- That your own term "not hot" comes before the opposite of "hot".
+- Which mistake a refusal names, apart from `report`'s and `lock`'s.
+- The order of the uncovered readings, and their `terms`.
+
+Besides examples, the tests run generated designs of four inputs beside a plain model, through every kind of call, and check that designs with odd names, shapes and numbers are accepted. Scripts check that many names don't make a design slow to read, and what a long wait costs in time and memory.
+
+**Checked at run time:** that the 64-bit gap count doesn't overflow.
+
+**Not shown at all:** that learning will settle on your plant. The tests show that it helps on three simulated problems.
