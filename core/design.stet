@@ -23,6 +23,9 @@ pub data Design {
 
   // How long after a measurement begins its result can still be reported.
   longest_wait: Duration = 0s,
+
+  // The size of the largest error that's believable, of either sign. A larger one is refused.
+  largest_error: F64? = none,
 }
 
 // Something that's measured, and the words for describing it.
@@ -47,6 +50,7 @@ pub type DesignError =
   | unknown_input(rule: Text, name: Text)
   | unknown_term(rule: Text, name: Text)
   | unknown_action(rule: Text, name: Text)
+  | bad_largest_error
 
 pub DesignError is Shown {
   fn text(self) -> Text {
@@ -66,6 +70,7 @@ pub DesignError is Shown {
       :unknown_input(rule, name) => "there's no input '{name}', in '{rule}'"
       :unknown_term(rule, name) => "its input has no term '{name}', in '{rule}'"
       :unknown_action(rule, name) => "there's no action '{name}', in '{rule}'"
+      :bad_largest_error => "the largest error has to be finite and above zero"
     }
   }
 }

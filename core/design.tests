@@ -93,3 +93,10 @@ test "the longest wait is zero unless it's declared, and can't be negative" {
   Design { ..heating(), longest_wait: 2h }.check()
   expect Design { ..heating(), longest_wait: -1us }.check() fails :bad_longest_wait
 }
+
+test "a largest error is optional, and has to be finite and above zero" {
+  expect heating().largest_error is none
+  Design { ..heating(), largest_error: each(5e-324, 20.0, F64.max_value()) }.check()
+  design = Design { ..heating(), largest_error: each(0.0, -1.0, F64.nan(), F64.infinity()) }
+  expect design.check() fails :bad_largest_error
+}

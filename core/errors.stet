@@ -13,6 +13,7 @@ pub type Error =
   | ends_before_it_begins
   | ends_after_now
   | too_old
+  | error_too_large
 
 pub Error is Shown {
   fn text(self) -> Text {
@@ -29,6 +30,7 @@ pub Error is Shown {
       :ends_before_it_begins => "the measurement ends before it begins"
       :ends_after_now => "the measurement ends after now"
       :too_old => "the measurement began more than the longest wait ago"
+      :error_too_large => "the error is larger than the design's largest error"
     }
   }
 }

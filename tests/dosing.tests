@@ -33,6 +33,13 @@ pub fn impatient() -> Design {
 
 pub fn dosing() -> Design { Design { ..impatient(), longest_wait: 120m } }
 
+// This leaves out lumpy feed.
+pub fn thin_or_thick() -> Design {
+  var design = Design { ..dosing(), locked_rules: [] }
+  design.inputs[0].terms.retain(term => term.name != "lumpy")
+  design
+}
+
 pub fn feed(edit doser: Controller, reading: F64, now: Duration) {
   _ = doser.decide([("feed", reading)], now)
 }

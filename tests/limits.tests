@@ -1,0 +1,45 @@
+// Numbers that a dosing plant's design says can't be true.
+
+import fuzzy { Controller, Design }
+import ./dosing { feed, outputs, thin_or_thick }
+
+fn with_largest_error(largest_error: F64) -> Controller {
+  Controller(Design { ..thin_or_thick(), largest_error })
+}
+
+test "a wild error is refused and changes nothing, but one of just the largest size is accepted" {
+  var doser = with_largest_error(20.0)
+  feed(edit doser, 5.0, 0m)
+  before = doser
+  expect doser.report(80.0, 10m, 10m, now: 60m) fails :error_too_large
+  expect doser.report(-80.0, 10m, 10m, now: 60m) fails :error_too_large
+  expect doser.learn(20.5, 60m) fails :error_too_large
+  expect outputs(doser) == [50.0, 50.0] and doser == before
+
+  _ = doser.report(20.0, 10m, 10m, now: 50m)
+  expect outputs(doser) == [70.0, 70.0]
+  doser.learn(-20.0, 50m)
+  expect outputs(doser) == [50.0, 50.0]
+}
+
+test "too large comes after not finite, and before the reasons about a measurement's times" {
+  var doser = with_largest_error(20.0)
+  feed(edit doser, 5.0, 30m)
+  expect doser.learn(80.0, 29m) fails :time_went_back
+  expect doser.learn(80.0, 30m) fails :error_too_large  // It would be credited to nobody.
+  expect doser.learn(F64.infinity(), 30m) fails :error_not_finite
+  expect doser.report(80.0, 20m, 20m, now: 29m) fails :time_went_back
+  expect doser.report(F64.infinity(), 40m, 40m, now: 60m) fails :error_not_finite
+  expect doser.report(80.0, 50m, 40m, now: 60m) fails :error_too_large
+  expect doser.report(80.0, 40m, 70m, now: 60m) fails :error_too_large
+  expect doser.report(80.0, 40m, 40m, now: 200m) fails :error_too_large
+  expect doser.report(8.0, 40m, 40m, now: 200m) fails :too_old
+}
+
+test "with no limits declared, any finite error or reading is believed" {
+  var doser = Controller(thin_or_thick())
+  feed(edit doser, 5.0, 0m)
+  _ = doser.report(80.0, 10m, 10m, now: 60m)
+  expect outputs(doser) == [100.0, 100.0]
+  expect doser.decide([("feed", 9999.0)], 60m).command == 25.0 and doser.gap_count == 1
+}
