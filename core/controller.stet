@@ -9,7 +9,7 @@ import ./coverage { Uncovered, are_uncovered, find_uncovered }
 import ./design { Design, DesignError, Input, are_worded_differently }
 import ./errors { Error }
 import ./history { History }
-import ./learning { are_credited, credit, follow_the_error }
+import ./learning { are_credited, credit, follow_the_error, move_at_most }
 import ./readings { are_complete, arrange, values_of }
 import ./receipts { Receipt, are_listed, credit_with_receipt }
 import ./restoring { are_free_outputs, are_restored, can_restore, free_outputs, restore_outputs }
@@ -36,6 +36,7 @@ pub type Controller {
   inputs: List<Input>,
   fallback: F64,
   learning_rate: F64,
+  largest_error: F64?,
   history: History,
 
   // The design's rules, and then its locked ones. `lock` doesn't change the order.
@@ -49,6 +50,7 @@ pub type Controller {
   claim @rules.all_distinct(rule => rule.sentence)
   claim @fallback.is_finite()
   claim @learning_rate.is_finite() and @learning_rate >= 0.0
+  claim if @largest_error is some(largest) { largest.is_finite() and largest > 0.0 }
   claim every time: Int {
     if @history.recalls(time) { belong_to(@history.active_at(time), @rules.size) }
   }
@@ -58,6 +60,13 @@ pub type Controller {
   claim every pub method {
     every position, rule in old @rules {
       if rule.is_locked { identical(@rules[position], rule) }
+    }
+  }
+
+  // Whatever a call is told, it can do no more harm than the largest believable error would.
+  claim every pub method except [restore] {
+    if @largest_error is some(largest) {
+      move_at_most(old @rules, @rules, @learning_rate * largest)
     }
   }
 
@@ -77,6 +86,7 @@ pub fn Controller.new(design: Design) -> Controller fails DesignError {
     inputs: design.inputs,
     fallback: design.fallback,
     learning_rate: design.learning_rate,
+    largest_error: design.largest_error,
     history: History(design.response_delay, design.longest_wait),
     rules,
   }
@@ -173,7 +183,16 @@ pub fn Controller.decide(edit self, readings: [(Str, F64)], now: Duration) -> De
 pub fn Controller.learn(edit self, error: F64, now: Duration) fails Error {
   spec credited = (old @history).active_at(now.micros() - (old @history).delay.micros())
 
-  claim fails == (not error.is_finite() or (old @history).is_past(now))
+  claim if (old @history).is_past(now) {
+    fails :time_went_back
+  } else if not error.is_finite() {
+    fails :error_not_finite
+  } else if @largest_error is some(largest) and (error < -largest or error > largest) {
+    fails :error_too_large
+  } else {
+    succeeds
+  }
+
   claim if fails { identical(self, old self) }
   claim if succeeds {
     are_credited(old @rules, @rules, credited, error, @learning_rate)
@@ -208,6 +227,8 @@ pub fn Controller.report(
     fails :time_went_back
   } else if not error.is_finite() {
     fails :error_not_finite
+  } else if @largest_error is some(largest) and (error < -largest or error > largest) {
+    fails :error_too_large
   } else if ended.micros() < began.micros() {
     fails :ends_before_it_begins
   } else if now.micros() < ended.micros() {
@@ -382,6 +403,7 @@ pub spec fn Controller.has_design_of(self, other: Controller) -> Bool {
   identical(@inputs, other.inputs)
     and identical(@fallback, other.fallback)
     and identical(@learning_rate, other.learning_rate)
+    and identical(@largest_error, other.largest_error)
     and @history.has_limits_of(other.history)
     and are_declared_alike(other.rules, @rules)
 }
@@ -409,6 +431,7 @@ spec fn Controller.is_built_from(self, design: Design) -> Bool {
   identical(@inputs, design.inputs)
     and identical(@fallback, design.fallback)
     and identical(@learning_rate, design.learning_rate)
+    and identical(@largest_error, design.largest_error)
     and @history.delay == design.response_delay
     and @history.longest_wait == design.longest_wait
     and @gap_count == 0

@@ -97,6 +97,7 @@ internal spec fn Design.is_sound(self) -> Bool {
     and @learning_rate.is_finite()
     and @learning_rate >= 0.0
     and @longest_wait >= 0s
+    and (if @largest_error is some(largest) { largest.is_finite() and largest > 0.0 })
     and (every action in @actions { action.is_valid() })
     and every input in @inputs { input.is_sound() }
 }

@@ -44,3 +44,10 @@ pub spec fn follow_the_error(before: [Rule], after: [Rule], error: F64) -> Bool 
       and if error <= 0.0 { rule.output <= before[position].output }
   }
 }
+
+// Whether no output has moved further than this, in either direction.
+pub spec fn move_at_most(before: [Rule], after: [Rule], step: F64) -> Bool {
+  after.size == before.size and every position, rule in after {
+    before[position].output - step <= rule.output <= before[position].output + step
+  }
+}

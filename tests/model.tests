@@ -41,6 +41,15 @@ type RareCall =
 
 data Step { seconds_later: Few, call: Call }
 
+type Largest = Int where 1 <= it <= 7
+
+// What a design says can be true.
+data Limits { largest_error: Largest? = none }
+
+fn Limits.refuse_error(self, error: Mistake) -> Bool {
+  @largest_error is some(largest) and not (-largest <= error <= largest)
+}
+
 const fallback = 100.0
 const rate = 0.5
 
@@ -58,7 +67,7 @@ fn Written.is_same_rule(self, other: Written) -> Bool {
     and other.clauses.all(clause => @clauses.has(clause))
 }
 
-fn design_of(rules: [Written], delay: Few, wait: Seconds) -> Design {
+fn design_of(rules: [Written], delay: Few, wait: Seconds, limits: Limits = Limits {}) -> Design {
   terms: List<Term> = [
     Term { name: "small", shape: :low(1.0, 5.0) },
     Term { name: "medium", shape: :triangle(1.0, 3.0, 7.0) },
@@ -80,6 +89,7 @@ fn design_of(rules: [Written], delay: Few, wait: Seconds) -> Design {
     response_delay: delay * 1s,
     learning_rate: rate,
     longest_wait: wait * 1s,
+    largest_error: limits.largest_error.map(largest => F64(largest)),
   }
 }
 
@@ -315,27 +325,37 @@ test "a controller agrees with the model" (
   drawn: List<Written>,
   delay: Few,
   wait: Seconds,
+  drawn_limits: Limits,
   steps: List<Step>,
 ) {
+  // Limits refuse many of the calls, so the same steps are also run without any.
+  limits = each(Limits {}, drawn_limits)
   rules = in_order(drawn)
-  var controller = Controller(design_of(rules, delay, wait)), model = Model(rules, delay)
+  design = design_of(rules, delay, wait, limits)
+  var controller = Controller(design), model = Model(rules, delay)
   var saved = controller.learned(), now = 0
   var latest: Int? = none
   for step in steps {
     now += step.seconds_later
-    if step.call is :decide(_) | :learn(_) | :pause { latest = now }
     match step.call {
-      :decide(readings) =>
+      :decide(readings) => {
         model.check_decision(controller.decide(named(readings), now * 1s), readings, now)
+        latest = now
+      }
+      :learn(error) if limits.refuse_error(error) =>
+        expect controller.learn(F64(error), now * 1s) fails :error_too_large
       :learn(error) => {
         controller.learn(F64(error), now * 1s)
         model.learn(F64(error), now)
+        latest = now
       }
       :report(sample) => {
         error = F64(sample.error)
         ended = now - sample.ago
         began = ended - sample.length
-        if now - began > wait {
+        if limits.refuse_error(sample.error) {
+          expect controller.report(error, began * 1s, ended * 1s, now * 1s) fails :error_too_large
+        } else if now - began > wait {
           expect controller.report(error, began * 1s, ended * 1s, now * 1s) fails :too_old
         } else {
           receipt = controller.report(error, began * 1s, ended * 1s, now * 1s)
@@ -346,6 +366,7 @@ test "a controller agrees with the model" (
       :pause => {
         controller.pause(now * 1s)
         model.shares_by_second.push((now, []))
+        latest = now
       }
       :rare(:save) => {
         saved = controller.learned()
@@ -361,7 +382,7 @@ test "a controller agrees with the model" (
       :rare(:lock(position, readings)) => model.check_lock(edit controller, position, readings)
       :rare(:restart) => {
         learned = controller.learned()
-        controller = Controller(design_of(rules, delay, wait))
+        controller = Controller(design)
         controller.restore(learned)
         model = Model { ..model, shares_by_second: [], gap_count: 0, locked_since: Set() }
         now = 0
