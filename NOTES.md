@@ -16,6 +16,7 @@
 9. A spot sample that's measured now does just what ordinary feedback does, whatever the longest wait.
 10. The receipt tells the truth: every output that changed is on it, with its real values before and after.
 11. Locking changes no output and locks no other rule, so the same readings give the same command just before and just after it.
+12. An error beyond my largest never changes anything.
 
 ## Other rules
 **Designs**

@@ -9,7 +9,9 @@ import ./coverage { Uncovered, are_uncovered, find_uncovered }
 import ./design { Design, DesignError, Input, are_worded_differently }
 import ./errors { Error }
 import ./history { History }
-import ./learning { are_credited, credit, follow_the_error, move_at_most }
+import ./learning {
+  are_credited, check_error, credit, follow_the_error, move_at_most, moves_are_limited,
+}
 import ./readings { are_complete, arrange, values_of }
 import ./receipts { Receipt, are_listed, credit_with_receipt }
 import ./restoring { are_free_outputs, are_restored, can_restore, free_outputs, restore_outputs }
@@ -205,9 +207,10 @@ pub fn Controller.learn(edit self, error: F64, now: Duration) fails Error {
   claim follow_the_error(old @rules, @rules, error)
 
   if @history.is_past(now) { fail :time_went_back }
-  if not error.is_finite() { fail :error_not_finite }
+  check_error(error, @largest_error)
   @history.advance(now)
   credit(edit @rules, @history.due(), error, @learning_rate)
+  proof moves_are_limited(old @rules, @rules, credited, error, @learning_rate, @largest_error)
 }
 
 // Credits an error that was measured from `began` to `ended` to the rules that were in force one
@@ -284,7 +287,7 @@ pub fn Controller.report(
   claim follow_the_error(old @rules, @rules, error)
 
   if @history.is_past(now) { fail :time_went_back }
-  if not error.is_finite() { fail :error_not_finite }
+  check_error(error, @largest_error)
   if ended < began { fail :ends_before_it_begins }
   if ended > now { fail :ends_after_now }
 
@@ -300,7 +303,9 @@ pub fn Controller.report(
     @history.shares_over(from, to, @rules.size)
   }
 
-  credit_with_receipt(edit @rules, shares, error, @learning_rate)
+  receipt = credit_with_receipt(edit @rules, shares, error, @learning_rate)
+  proof moves_are_limited(old @rules, @rules, shares.active, error, @learning_rate, @largest_error)
+  receipt
 }
 
 // Says that from `now` until the next decision, the controller's command isn't being followed, as

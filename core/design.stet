@@ -89,6 +89,9 @@ internal fn Design.check(self) fails DesignError {
   if @response_delay < 0s { fail :bad_response_delay }
   if not (@learning_rate.is_finite() and @learning_rate >= 0.0) { fail :bad_learning_rate }
   if @longest_wait < 0s { fail :bad_longest_wait }
+  if @largest_error is some(largest) and not (largest.is_finite() and largest > 0.0) {
+    fail :bad_largest_error
+  }
 }
 
 internal spec fn Design.is_sound(self) -> Bool {

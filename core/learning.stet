@@ -1,7 +1,14 @@
 // Shares an error out among the rules that are credited with it.
 
 import ./blending { ActiveRule, belong_to, includes }
+import ./errors { Error }
 import ./rules { Rule, are_declared_alike, are_locked_alike }
+
+// Refuses an error that can't be true.
+pub fn check_error(error: F64, largest_error: F64?) fails Error {
+  if not error.is_finite() { fail :error_not_finite }
+  if largest_error is some(largest) and error.abs() > largest { fail :error_too_large }
+}
 
 // Each rule moves in proportion to its share of the command, which is a step of gradient descent.
 // A locked rule's share isn't passed on to the others.
@@ -47,7 +54,49 @@ pub spec fn follow_the_error(before: [Rule], after: [Rule], error: F64) -> Bool 
 
 // Whether no output has moved further than this, in either direction.
 pub spec fn move_at_most(before: [Rule], after: [Rule], step: F64) -> Bool {
-  after.size == before.size and every position, rule in after {
-    before[position].output - step <= rule.output <= before[position].output + step
+  after.size == before.size
+    and every position, rule in after { is_within(rule.output, before[position].output, step) }
+}
+
+spec fn is_within(output: F64, start: F64, step: F64) -> Bool {
+  start - step <= output <= start + step
+}
+
+// No share is above 1, and rounding never puts two products or sums in the opposite order.
+pub proof fn moves_are_limited(
+  before: [Rule],
+  after: [Rule],
+  active: [ActiveRule],
+  error: F64,
+  rate: F64,
+  largest_error: F64?,
+) {
+  require belong_to(active, before.size) and are_credited(before, after, active, error, rate)
+  require rate.is_finite() and rate >= 0.0
+  require if largest_error is some(largest) { largest.is_finite() and -largest <= error <= largest }
+
+  claim if largest_error is some(largest) { move_at_most(before, after, rate * largest) }
+
+  if largest_error is some(largest) {
+    prove every each in active {
+      is_within(after[each.position].output, before[each.position].output, rate * largest)
+    } by {
+      step_is_limited(before[each.position].output, rate, each.share, error, largest)
+    }
   }
+}
+
+proof fn step_is_limited(output: F64, rate: F64, share: F64, error: F64, largest: F64) {
+  require output.is_finite(), rate.is_finite(), rate >= 0.0, 0.0 <= share <= 1.0
+  require largest.is_finite(), -largest <= error <= largest
+
+  claim is_within(output + rate * share * error, output, rate * largest)
+  claim is_within(output, output, rate * largest)
+
+  prove 0.0 <= rate * share <= rate
+  prove rate * share * error <= rate * share * largest <= rate * largest
+  prove rate * share * error >= rate * share * -largest >= rate * -largest
+  prove -(rate * largest) <= rate * share * error
+  prove output + -(rate * largest) <= output + rate * share * error
+  prove output + -(rate * largest) == output - rate * largest
 }
