@@ -16,6 +16,7 @@ import ./core/shapes
 // What an author declares.
 pub type Design = design.Design
 pub type Input = design.Input
+pub type Range = design.Range
 pub type Term = design.Term
 pub type Shape = shapes.Shape
 pub type Action = design.Action

@@ -29,7 +29,16 @@ pub data Design {
 }
 
 // Something that's measured, and the words for describing it.
-pub data Input { name: Text, terms: List<Term> }
+pub data Input {
+  name: Text,
+  terms: List<Term>,
+
+  // A reading outside this is refused. Terms may reach beyond it.
+  range: Range? = none,
+}
+
+// The lowest and highest readings that an input can really have.
+pub data Range { low: F64, high: F64 }
 
 pub data Term { name: Text, shape: Shape }
 
@@ -51,6 +60,7 @@ pub type DesignError =
   | unknown_term(rule: Text, name: Text)
   | unknown_action(rule: Text, name: Text)
   | bad_largest_error
+  | bad_input_range(input: Text)
 
 pub DesignError is Shown {
   fn text(self) -> Text {
@@ -71,6 +81,7 @@ pub DesignError is Shown {
       :unknown_term(rule, name) => "its input has no term '{name}', in '{rule}'"
       :unknown_action(rule, name) => "there's no action '{name}', in '{rule}'"
       :bad_largest_error => "the largest error has to be finite and above zero"
+      :bad_input_range(input) => "the range of '{input}' needs finite ends, with low <= high"
     }
   }
 }

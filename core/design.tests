@@ -58,6 +58,21 @@ test "a shape that's out of order is named" {
   expect design.check() fails :bad_shape("room", "fine")
 }
 
+test "an input's range needs finite ends that are in order, and its refusal names the input" {
+  (low, high) = each(
+    (40.0, -10.0),
+    (F64.nan(), 40.0),
+    (0.0, F64.nan()),
+    (0.0, F64.infinity()),
+    (-F64.infinity(), 0.0),
+  )
+
+  var design = heating()
+  position = each(0, 1)
+  design.inputs[position].range = Range { low, high }
+  expect design.check() fails :bad_input_range(refused) and refused == design.inputs[position].name
+}
+
 test "an action has to start inside a finite range" {
   (start, low, high) = each(
     (0.0, 1.0, 2.0),

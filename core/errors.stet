@@ -14,6 +14,7 @@ pub type Error =
   | ends_after_now
   | too_old
   | error_too_large
+  | reading_out_of_range(input: Text)
 
 pub Error is Shown {
   fn text(self) -> Text {
@@ -31,6 +32,7 @@ pub Error is Shown {
       :ends_after_now => "the measurement ends after now"
       :too_old => "the measurement began more than the longest wait ago"
       :error_too_large => "the error is larger than the design's largest error"
+      :reading_out_of_range(input) => "the reading of '{input}' is outside its range"
     }
   }
 }

@@ -1,10 +1,16 @@
 // Numbers that a dosing plant's design says can't be true.
 
-import fuzzy { Controller, Design }
+import fuzzy { Controller, Design, Range }
 import ./dosing { feed, outputs, thin_or_thick }
 
 fn with_largest_error(largest_error: F64) -> Controller {
   Controller(Design { ..thin_or_thick(), largest_error })
+}
+
+fn with_range(low: F64, high: F64) -> Design {
+  var design = thin_or_thick()
+  design.inputs[0].range = Range { low, high }
+  design
 }
 
 test "a wild error is refused and changes nothing, but one of just the largest size is accepted" {
@@ -34,6 +40,37 @@ test "too large comes after not finite, and before the reasons about a measureme
   expect doser.report(80.0, 40m, 70m, now: 60m) fails :error_too_large
   expect doser.report(80.0, 40m, 40m, now: 200m) fails :error_too_large
   expect doser.report(8.0, 40m, 40m, now: 200m) fails :too_old
+}
+
+test "an impossible reading is refused, even where a rule would cover it, but the ends aren't" {
+  design = Design { ..with_range(-10.0, 40.0), rules: ["if feed is not thick then dose"] }
+  var doser = Controller(design)
+  for reading in [9999.0, 40.5, -10.5] {
+    expect doser.decide([("feed", reading)], 0m) fails :reading_out_of_range("feed")
+  }
+
+  expect doser.decide([("feed", F64.infinity())], 0m) fails :reading_not_finite("feed")
+  expect doser == Controller(design)
+  expect doser.decide([("feed", 40.0)], 0m).command == 50.0
+  expect doser.decide([("feed", -10.0)], 0m).command == 50.0
+  expect doser.gap_count == 0
+}
+
+test "an impossible reading is neither a gap nor a pause" {
+  var doser = Controller(with_range(-10.0, 40.0))
+  feed(edit doser, 0.0, 0m)
+  expect doser.decide([("feed", 9999.0)], 5m) fails :reading_out_of_range("feed")
+  expect doser.gap_count == 0
+
+  doser.learn(4.0, 15m)
+  expect outputs(doser) == [58.0, 50.0]
+  expect doser.decide([("feed", 30.0)], 15m).command == 25.0 and doser.gap_count == 1
+}
+
+test "a range may be a single reading, and terms may reach beyond it" {
+  var doser = Controller(with_range(5.0, 5.0))
+  expect doser.decide([("feed", 5.0)], 0m).command == 50.0
+  expect doser.decide([("feed", 6.0)], 0m) fails :reading_out_of_range("feed")
 }
 
 test "with no limits declared, any finite error or reading is believed" {
