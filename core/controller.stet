@@ -12,7 +12,7 @@ import ./history { History }
 import ./learning {
   are_credited, check_error, credit, follow_the_error, move_at_most, moves_are_limited,
 }
-import ./readings { are_complete, arrange, values_of }
+import ./readings { are_complete, are_possible, arrange, is_impossible, values_of }
 import ./receipts { Receipt, are_listed, credit_with_receipt }
 import ./restoring { are_free_outputs, are_restored, can_restore, free_outputs, restore_outputs }
 import ./rounding { amounts_add_up, amounts_make_command, shares_add_up, shares_make_one }
@@ -72,6 +72,11 @@ pub type Controller {
     }
   }
 
+  // No call ever asks the rules about a reading that can't be true.
+  claim every pub method {
+    before find_active(_, values) { are_possible(values, old @inputs) }
+  }
+
 pub fn Controller.new(design: Design) -> Controller fails DesignError {
   claim if succeeds { result.is_built_from(design) }
   claim if succeeds { are_worded_differently(design.rules + design.locked_rules) }
@@ -99,7 +104,17 @@ pub fn Controller.new(design: Design) -> Controller fails DesignError {
 //
 // `now` is the time since any fixed start, and can't go back from one call to the next.
 pub fn Controller.decide(edit self, readings: [(Str, F64)], now: Duration) -> Decision fails Error {
-  claim succeeds == (are_complete(readings, @inputs) and not (old @history).is_past(now))
+  spec is_well_formed = are_complete(readings, old @inputs) and not (old @history).is_past(now)
+  spec is_possible = every (name, value) in readings { not is_impossible(name, value, old @inputs) }
+
+  claim succeeds == (is_well_formed and is_possible)
+  claim if is_well_formed and fails { fails :reading_out_of_range(_) }
+  claim if fails :reading_out_of_range(refused) {
+    any (name, value) in readings {
+      name == refused and value.is_finite() and is_impossible(name, value, @inputs)
+    }
+  }
+
   claim if fails { identical(self, old self) }
   claim identical(@rules, old @rules)
 

@@ -121,7 +121,10 @@ internal spec fn are_worded_differently(sentences: [Text]) -> Bool {
 }
 
 internal spec fn Input.is_sound(self) -> Bool {
-  every term in @terms { term.shape.is_valid() }
+  (every term in @terms { term.shape.is_valid() })
+    and if @range is some(range) {
+      range.low.is_finite() and range.high.is_finite() and range.low <= range.high
+    }
 }
 
 fn Input.check(self) fails DesignError {

@@ -38,6 +38,20 @@ pub spec fn are_complete(readings: [(Str, F64)], inputs: [Input]) -> Bool {
     }
 }
 
+// Whether an input of this name has a range that leaves the value out.
+pub spec fn is_impossible(name: Str, value: F64, inputs: [Input]) -> Bool {
+  any input in inputs {
+    input.name == name and input.range is some(range) and (value < range.low or value > range.high)
+  }
+}
+
+// Whether each input that has a range has its value in it.
+pub spec fn are_possible(values: [F64], inputs: [Input]) -> Bool {
+  values.size == inputs.size and every position, input in inputs {
+    if input.range is some(range) { range.low <= values[position] <= range.high }
+  }
+}
+
 pub spec fn values_of(readings: [(Str, F64)], inputs: [Input]) -> [F64] {
   inputs.map(input => value_of(readings, input.name))
 }

@@ -1,6 +1,6 @@
 // Runs generated designs beside a plain model, which forgets nothing and calls none of the package.
 
-import fuzzy { Action, Contribution, Controller, Credit, Design, Input, Term, Uncovered }
+import fuzzy { Action, Contribution, Controller, Credit, Design, Input, Range, Term, Uncovered }
 
 // The inputs have the same terms, one of each shape, and none of those fits a reading of 12.
 type Axis = w | x | y | z
@@ -43,8 +43,19 @@ data Step { seconds_later: Few, call: Call }
 
 type Largest = Int where 1 <= it <= 7
 
+// A range that leaves out this many readings at each end. Wider margins would refuse nearly all.
+data Margins { low: Few, high: Few }
+
 // What a design says can be true.
-data Limits { largest_error: Largest? = none }
+data Limits { largest_error: Largest? = none, margins: [Margins?; 4] = [none; 4] }
+
+// The first input whose reading is outside its range.
+fn Limits.refused_axis(self, readings: Readings) -> Axis? {
+  Axis.all.first_where(axis => {
+    @margins[Int(axis)] is some(margins)
+      and not (margins.low <= readings[Int(axis)] <= 16 - margins.high)
+  })
+}
 
 fn Limits.refuse_error(self, error: Mistake) -> Bool {
   @largest_error is some(largest) and not (-largest <= error <= largest)
@@ -76,7 +87,14 @@ fn design_of(rules: [Written], delay: Few, wait: Seconds, limits: Limits = Limit
   ]
 
   Design {
-    inputs: Axis.all.map(axis => Input { name: axis.name, terms }),
+    inputs: Axis.all.map(axis => Input {
+      name: axis.name,
+      terms,
+      range: limits.margins[Int(axis)].map(margins => Range {
+        low: F64(margins.low),
+        high: F64(16 - margins.high),
+      }),
+    }),
     actions: Aim.all.map(aim => Action {
       name: aim.name,
       start: aim.start,
@@ -142,6 +160,7 @@ fn in_order(drawn: [Written]) -> List<Written> {
 type Model {
   rules: List<Written>,
   delay: Few,
+  limits: Limits,
   outputs: List<F64>,
   saved: List<F64>,
   shares_by_second: List<(Int, List<F64>)> = [],
@@ -234,9 +253,9 @@ fn Model.check_receipt(edit self, receipt: fuzzy.Receipt, error: F64, began: Int
   expect receipt.credits == credits
 }
 
-fn Model.new(rules: [Written], delay: Few) -> Model {
+fn Model.new(rules: [Written], delay: Few, limits: Limits = Limits {}) -> Model {
   outputs = rules.map(rule => rule.aim.start)
-  Model { rules, delay, outputs, saved: outputs }
+  Model { rules, delay, limits, outputs, saved: outputs }
 }
 
 fn Model.free_outputs(self) -> Map<Text, F64> {
@@ -255,7 +274,11 @@ fn Model.check_lock(edit self, edit controller: Controller, position: Few, readi
   @locked_since.add(position)
 
   var after = copy controller
-  expect after.decide(named(readings), 24h) == before.decide(named(readings), 24h)
+  if @limits.refused_axis(readings) is none {
+    expect after.decide(named(readings), 24h) == before.decide(named(readings), 24h)
+  } else {
+    expect after.decide(named(readings), 24h) fails :reading_out_of_range(_)
+  }
 }
 
 // Checks that each rule that's been locked since the start refuses what was saved, and returns the
@@ -332,12 +355,16 @@ test "a controller agrees with the model" (
   limits = each(Limits {}, drawn_limits)
   rules = in_order(drawn)
   design = design_of(rules, delay, wait, limits)
-  var controller = Controller(design), model = Model(rules, delay)
+  var controller = Controller(design), model = Model(rules, delay, limits)
   var saved = controller.learned(), now = 0
   var latest: Int? = none
   for step in steps {
     now += step.seconds_later
     match step.call {
+      :decide(readings) if limits.refused_axis(readings) is some(axis) => {
+        expect controller.decide(named(readings), now * 1s) fails :reading_out_of_range(name)
+          and name == axis.name
+      }
       :decide(readings) => {
         model.check_decision(controller.decide(named(readings), now * 1s), readings, now)
         latest = now
