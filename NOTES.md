@@ -8,7 +8,7 @@
 1. Feedback never changes a rule that wasn't active one response delay before it.
 2. A locked rule never changes at all. Once I've locked one, no later call on that controller changes its output.
 3. Whatever the feedback or the result, a rule's output stays within the range that I declared for it.
-4. When no rule applies, I get my fallback, and the gap is counted once.
+4. When my readings are accepted and no rule applies, I get my fallback, and the gap is counted once.
 5. A command never goes beyond what the rules that apply ask for, and their contributions add up to it.
 6. A call that's refused changes nothing.
 7. All that I've learned can be saved, and a new controller of the same design takes it all back, even for a rule that I've since locked.
@@ -17,6 +17,8 @@
 10. The receipt tells the truth: every output that changed is on it, with its real values before and after.
 11. Locking changes no output and locks no other rule, so the same readings give the same command just before and just after it.
 12. An error beyond my largest never changes anything.
+13. A reading outside its input's range never gives a command, and never changes anything.
+14. A design that declares neither of those limits refuses no finite error or reading for its size.
 
 ## Other rules
 **Designs**
@@ -31,6 +33,8 @@
 - Only the rules that apply are listed in a decision's contributions. The rest contributed nothing.
 - When no rule applies, every reading is uncovered, and that's a gap. Otherwise each reading that meets no condition of any rule is uncovered, and that isn't a gap.
 - A reading that's missing, NaN or infinite is refused. It isn't a gap, and doesn't pause the controller.
+- If several readings are bad, the refusal names the first in the order of the design's inputs, whatever is wrong with it. A name that isn't an input's comes before that, and a time that goes back before all.
+- An input's range holds even if no rule mentions that input.
 - A reading that's exactly on a term's sharp edge fits it fully.
 - A locked rule doesn't overrule the others. It's blended with them, and they can learn to pull against it.
 - A decision never expires. It stays in force until the next decision or pause, even while a dead sensor's readings are being refused. Of two at the same time, the later call counts.

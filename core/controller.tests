@@ -1,4 +1,4 @@
-import ./design { Action, Term }
+import ./design { Action, Range, Term }
 import ./samples { at, chilly, comfortable, heating, overheated, recovering }
 
 test "a rule that applies alone gives its own output, however weakly it fits" {
@@ -99,6 +99,17 @@ test "bad readings are refused, and aren't gaps" {
   expect heater.decide(at(F64.nan(), 0.0), 0s) fails :reading_not_finite("room")
   expect heater.decide(at(17.0, F64.infinity()), 0s) fails :reading_not_finite("trend")
   expect heater == Controller(heating())
+}
+
+test "of several bad readings, the one for the design's first input is named" {
+  var design = heating()
+  for edit input in design.inputs { input.range = Range { low: -30.0, high: 60.0 } }
+  var heater = Controller(design)
+  expect heater.decide(at(17.0, -127.0), 0s) fails :reading_out_of_range("trend")
+  expect heater.decide(at(-127.0, -127.0).reversed(), 0s) fails :reading_out_of_range("room")
+  expect heater.decide(at(-127.0, F64.nan()), 0s) fails :reading_out_of_range("room")
+  expect heater.decide(at(F64.nan(), -127.0), 0s) fails :reading_not_finite("room")
+  expect heater == Controller(design)
 }
 
 test "a mistake in a design says what to mend" {

@@ -137,7 +137,10 @@ fn Input.check(self) fails DesignError {
   }
 
   check_distinct(@terms.map(term => term.name))
+  if @range is some(range) and not range.is_valid() { fail :bad_input_range(@name) }
 }
+
+fn Range.is_valid(self) -> Bool { @low.is_finite() and @high.is_finite() and @low <= @high }
 
 fn Action.check(self) fails DesignError {
   check_name(@name)

@@ -5,7 +5,8 @@ import ./errors { Error }
 
 // Returns each input's reading, in the order of the inputs.
 pub fn arrange(readings: [(Str, F64)], inputs: [Input]) -> List<F64> fails Error {
-  claim succeeds == are_complete(readings, inputs)
+  claim succeeds
+    == (are_complete(readings, inputs) and are_possible(values_of(readings, inputs), inputs))
   claim if succeeds { identical(result, values_of(readings, inputs)) }
   claim if succeeds {
     every value in result { value.is_finite() }
@@ -16,14 +17,19 @@ pub fn arrange(readings: [(Str, F64)], inputs: [Input]) -> List<F64> fails Error
   }
 
   var values = List<F64>()
-  for input in inputs { values.push(reading_of(input.name, readings)) }
+  for input in inputs { values.push(reading_of(input, readings)) }
   values
 }
 
-fn reading_of(input: Str, readings: [(Str, F64)]) -> F64 fails Error {
-  (_, value) = readings.first_where(((name, _)) => name == input) else fail :missing_reading(input)
-  if readings.count(((name, _)) => name == input) > 1 { fail :repeated_reading(input) }
-  if not value.is_finite() { fail :reading_not_finite(input) }
+fn reading_of(input: Input, readings: [(Str, F64)]) -> F64 fails Error {
+  (_, value) =
+    readings.first_where(((name, _)) => name == input.name) else fail :missing_reading(input.name)
+  if readings.count(((name, _)) => name == input.name) > 1 { fail :repeated_reading(input.name) }
+  if not value.is_finite() { fail :reading_not_finite(input.name) }
+  if input.range is some(range) and not (range.low <= value <= range.high) {
+    fail :reading_out_of_range(input.name)
+  }
+
   value
 }
 
