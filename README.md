@@ -65,7 +65,7 @@ The demo tunes a simulated room from 2 degrees off its target to 0.3. Build it w
 | `decide(readings, now)` | Returns the `command`, the `contributions` of the rules that apply, and the readings that are `uncovered`. If no rule applies, the command is the fallback, `is_gap()` is true and `gap_count` goes up. |
 | `learn(error, now)` | Finds the last decision at or before `now - response_delay`, and moves each of its rules by `learning_rate * share * error`, as far as its range allows. |
 | `report(error, began, ended, now)` | Does that for an error that was measured earlier, at one time or over a stretch, and returns a receipt. See below. |
-| `pause(now)` | Says that commands aren't being followed until the next decision, so that no rule is blamed for that stretch. Call it for manual control, or when `decide` refuses a dead sensor's reading. |
+| `pause(now)` | Says that commands aren't being followed until the next decision, so that no rule is blamed for that stretch. Call it for manual control (see below), or when `decide` refuses a dead sensor's reading. |
 | `lock(sentence)` | Keeps one rule at its present output from now on. See below. |
 | `learned()`, `restore(outputs)` | Give and take a Map from sentence to output, for each rule that the design left free. You can save it as JSON. |
 
@@ -74,6 +74,19 @@ The demo tunes a simulated room from 2 degrees off its target to 0.3. Build it w
 Each call of `learn` is one nudge, so if you call it twice as often, halve the rate. Start with a low one, since a rate that's too high for the delay makes the loop swing. A rule that only ever sees errors of one sign will creep to the end of its range, so choose ends that you could live with.
 
 A controller keeps the decisions of one response delay plus the longest wait. With 16,807 rules over five inputs, a decision and its feedback take about 0.5 ms. A decision's time grows with the square of the number of inputs, and is about 4 ms with 1,000.
+
+## Suggestions under manual control
+Any decision ends a pause. So if you pause once and go on deciding to show the operator a suggestion, errors train the rules on commands that nobody followed. Pause again after each of those decisions, with the very same `now`:
+
+```stet
+fn suggest(edit doser: Controller, reading: F64, now: Duration) -> F64 {
+  suggestion = doser.decide([("feed", reading)], now)
+  doser.pause(now)
+  suggestion.command
+}
+```
+
+Still call `pause` when manual control begins, and don't read the clock again between the two calls, or the suggestion is in force for that moment. Errors and results can go on coming in, and those that are due to that stretch go to nobody. A suggestion that no rule covers still adds to `gap_count`.
 
 ## Results that come back late
 If errors come from a lab, declare a `longest_wait`, which is how long after a measurement begins its result can still be reported. Then give `report` the times when each measurement began and ended. Results may come in any order, overlap or repeat, and mix with `learn`. Each is one nudge.
