@@ -71,7 +71,7 @@ The demo tunes a simulated room from 2 degrees off its target to 0.3. Build it w
 
 `now` is the time since any fixed start, such as `Clock.monotonic() - started`, and can't go back. An error is positive when the command should have been higher, which is target minus measured for a heater, and the reverse for a cooler.
 
-Each call of `learn` is one nudge, so if you call it twice as often, halve the rate. Start with a low one, since a rate that's too high for the delay makes the loop swing. A rule that only ever sees errors of one sign will creep to the end of its range, so choose ends that you could live with.
+Each call of `learn` is one nudge, so if you call it twice as often, halve the rate. Start with a low one, since a rate that's too high for the delay and the lab's wait makes the loop swing (see "Choosing a rate"). A rule that only ever sees errors of one sign will creep to the end of its range, so choose ends that you could live with.
 
 A controller keeps the decisions of one response delay plus the longest wait. With 16,807 rules over five inputs, a decision and its feedback take about 0.5 ms. A decision's time grows with the square of the number of inputs, and is about 4 ms with 1,000.
 
@@ -138,6 +138,16 @@ fn main() {
 - **A refusal** is the first that applies of `:time_went_back`, `:error_not_finite`, `:ends_before_it_begins`, `:ends_after_now` and `:too_old`. The longest wait is zero unless it's declared, so without one, anything that began before `now` is too old.
 
 A long wait takes memory, but doesn't slow `decide` or `learn`. A result finds its place by a binary search, and a blended one then takes time for each decision in its stretch, and for each rule in the design. A week of decisions, one a second, and 100,000 spot samples take about 0.25 s with three rules.
+
+## Choosing a rate
+Until a nudge shows in the errors, each error that comes in corrects the same mistake again. So a rate that suits the response delay can swing with a slow lab. This guide is tested, and not proved. Multiply these three, and **keep the product at or below 1:**
+- the learning rate
+- the change in error that one unit of command makes
+- the number of errors that come in during one response delay plus the lab's wait, which counts as at least one
+
+Say that one more unit of dose takes 1 off the error, the delay is 10 minutes, and a sample is taken every 10 minutes and reported 30 minutes later. Four errors come in during those 40 minutes, so the rate can be at most 1 / (1 × 4), which is 0.25. At that rate a dose that starts at 50 and should be 55 never goes above 57, and is within 0.001 of 55 all through the second day. At 0.5 the product is 2, and the dose still swings from 0 to 100 after ten days.
+
+The lab's wait is how long results really take, and not the design's `longest_wait`. Count it up to the first decision that can use the result, so if you report just after deciding, add the time until the next decision.
 
 ## Locking a rule while it runs
 Once a rule has learned a good output, `lock` keeps it there. Give it the rule's sentence, exactly as the design wrote it. Any other is refused as `:unknown_rule`, and locking a locked rule changes nothing.
@@ -246,4 +256,4 @@ Besides examples, the tests run generated designs of four inputs beside a plain 
 
 **Checked at run time:** that the 64-bit gap count doesn't overflow.
 
-**Not shown at all:** that learning will settle on your plant. The tests show that it helps on three simulated problems.
+**Not shown at all:** that learning will settle on your plant. The tests show that it helps on three simulated problems. They try the guide to rates only on a plant whose error follows one rule's command in a straight line, with spot samples and no noise.
