@@ -1,8 +1,7 @@
 # Notes
 
 ## Open questions
-1. Should `learned` save a rule that was locked by `lock`? The ticket treats it "like any other locked rule", and those aren't saved. But then a restart would lose the very output that the lock was meant to keep, which breaks rule 7. So it's saved.
-2. Should `restore` accept an entry that leaves a locked rule just where it is? For now it's refused, as it is for the design's locks. So after a lock, that same controller only takes back what `learned` returns once the rule's entry is dropped.
+1. Does "existing programs build unchanged" allow for these two? A `match` that lists every case of `Error` or `DesignError`, with no `else`, needs arms for the limits' reasons. A pattern that takes a `Design` or an `Input` apart, with no `..`, needs one. Stet demands that of any new case or field, and the ticket asks for both, so for now they're added. Programs that build designs, make calls and catch the reasons that they care about need no change.
 
 ## Rules that must always hold
 1. Feedback never changes a rule that wasn't active one response delay before it.
@@ -49,6 +48,6 @@
 **Saving**
 - `learned` gives every rule that the design left free, even one that was locked before it had learned anything.
 - A sentence, as it's written, is its rule's name. So rewording, respacing or locking a rule, in the design or by `lock`, makes `restore` refuse its saved output until the caller drops or renames that entry. Moving a term to another range goes unnoticed.
-- `restore` sets all of the outputs that it's given or none, and refuses one that's for a locked rule or out of range.
+- `restore` sets all of the outputs that it's given or none, and refuses one that's out of range, or for a locked rule even at its present output.
 - The gap count and recent decisions aren't saved. After a restart, the time before the first new decision is credited to nobody.
 - `restore` leaves the gap count and recent decisions as they are, so errors and results that are still on their way nudge the restored outputs.

@@ -75,6 +75,51 @@ Each call of `learn` is one nudge, so if you call it twice as often, halve the r
 
 A controller keeps the decisions of one response delay plus the longest wait. With 16,807 rules over five inputs, a decision and its feedback take about 0.5 ms. A decision's time grows with the square of the number of inputs, and is about 4 ms with 1,000.
 
+## Refusing numbers that can't be true
+One mistyped error can wipe out what was learned, and reporting its opposite doesn't undo that. A broken sensor's reading can fit a `not`, a `:low` or a `:high` fully. So a design can declare its `largest_error`, and each input its `range`. Both are optional, and without them any finite number is believed.
+
+```stet
+import local/fuzzy { Action, Controller, Design, Input, Range, Term }
+
+fn main() {
+  var doser = Controller(Design {
+    inputs: [
+      Input {
+        name: "feed",
+        terms: [
+          Term { name: "thin", shape: :triangle(-10.0, 0.0, 10.0) },
+          Term { name: "thick", shape: :triangle(0.0, 10.0, 20.0) },
+        ],
+        range: Range { low: -10.0, high: 40.0 },
+      },
+    ],
+    actions: [Action { name: "dose", start: 50.0, low: 0.0, high: 100.0 }],
+    rules: ["if feed is thin then dose", "if feed is thick then dose"],
+    fallback: 25.0,
+    response_delay: 10m,
+    learning_rate: 2.0,
+    largest_error: 20.0,
+  })
+
+  _ = doser.decide([("feed", 5.0)], now: 0m)
+  doser.learn(error: 80.0, now: 10m) catch e {
+    Console.print("{e}")  // the error is larger than the design's largest error
+  }
+
+  _ = doser.decide([("feed", 9999.0)], now: 10m) catch e {
+    Console.print("{e}")  // the reading of 'feed' is outside its range
+    doser.pause(now: 10m)  // Otherwise errors would go on training the last decision's rules.
+  }
+
+  Console.print("{doser.rules.map(rule => rule.output)}")  // [50, 50]
+}
+```
+
+- **An error** that's larger than `largest_error`, of either sign, is refused by `learn` and `report` as `:error_too_large`, even if it would be credited to nobody. One of exactly that size is accepted.
+- **A reading** outside its input's range is refused as `:reading_out_of_range`, which names the input. One that's exactly at either end is accepted, and terms may reach beyond the range. As with a reading that isn't finite, the refusal isn't a gap and doesn't pause the controller.
+- **A design** is refused as `:bad_largest_error` unless that's finite and above zero, and as `:bad_input_range` unless both ends are finite and `low <= high`.
+- **A wrong number inside the limits is still believed.** Above, an error of 18 that should have been 1.8 is learned in full, and a sensor that's stuck at 5 still gives commands.
+
 ## Suggestions under manual control
 Any decision ends a pause. So if you pause once and go on deciding to show the operator a suggestion, errors train the rules on commands that nobody followed. Pause again after each of those decisions, with the very same `now`:
 
@@ -135,7 +180,7 @@ fn main() {
 - **A spot sample** is credited to the decision in force one response delay before it, by that decision's shares.
 - **A blended sample** is credited to the stretch from one delay before it began up to, but not including, one delay before it ended. A rule's share is its mean over that whole stretch, weighted by time.
 - **The receipt** has `credits` for the rules that were active, once each, in the controller's order. Each gives the `rule`, its `share`, its output `before` and `after`, `is_locked` and `is_cut_short`. The part in a gap, in a pause or before the first decision is `uncredited`. That and the shares add up to 1, apart from rounding.
-- **A refusal** is the first that applies of `:time_went_back`, `:error_not_finite`, `:ends_before_it_begins`, `:ends_after_now` and `:too_old`. The longest wait is zero unless it's declared, so without one, anything that began before `now` is too old.
+- **A refusal** is the first that applies of `:time_went_back`, `:error_not_finite`, `:error_too_large`, `:ends_before_it_begins`, `:ends_after_now` and `:too_old`. The longest wait is zero unless it's declared, so without one, anything that began before `now` is too old.
 
 A long wait takes memory, but doesn't slow `decide` or `learn`. A result finds its place by a binary search, and a blended one then takes time for each decision in its stretch, and for each rule in the design. A week of decisions, one a second, and 100,000 spot samples take about 0.25 s with three rules.
 
@@ -200,6 +245,7 @@ fn main() {
 ## What's proved
 **Designs**
 - In a design that's accepted, no sentence is there twice, however it's spaced, and each rule has just the conditions and the action that its sentence spells.
+- In a design that's accepted, any largest error is finite and above zero, and each input's range has finite ends that are in order.
 
 **Decisions**
 - A term fits fully at its top, not at all outside its range, and by a straight line along each slope. A `not` fits by 1 minus that, and a rule fits as well as its weakest condition.
@@ -213,6 +259,7 @@ fn main() {
 - Unless it's locked, each of those moves by `learning_rate * share * error`, as far as its range allows, and never against the error. The share is the one that the decision returned.
 - A rule that the design locks keeps its starting output for ever.
 - Every output stays within its action's range, and is never NaN, whatever is learned, reported or restored.
+- If there's a largest error, no call but `restore` moves an output further than the learning rate times that error, apart from the rounding of that product and its sum with the output.
 - A controller forgets each decision or pause once no feedback or result could reach it, and keeps only the last of those made at the same time.
 
 **Late results**
@@ -234,10 +281,13 @@ fn main() {
 - After any calls at all, a new controller of the same design accepts what `learned` returns, and then has the very same outputs. It doesn't get the locks that `lock` added. Taking that Map through JSON is only tested.
 
 **Refusals**
-- `decide`, `learn` and `pause` refuse a time that goes back. Beyond that, `decide` refuses just a reading that's missing, repeated, not finite or for an unknown input, and `learn` just an error that isn't finite.
+- `decide`, `learn` and `pause` refuse a time that goes back. Beyond that, `decide` refuses just a reading that's missing, repeated, not finite, outside its input's range or for an unknown input.
+- If a range is the only thing wrong, `decide` gives `:reading_out_of_range`. That reason always names an input whose reading is finite and outside its range.
+- `learn` refuses for just the first that applies of `:time_went_back`, `:error_not_finite` and `:error_too_large`.
+- The limits are the design's for as long as the controller lasts. One that isn't declared refuses nothing.
 - `restore` refuses just an output that's out of range, or is for a rule that's unknown or locked.
 - `lock` refuses just a sentence that isn't one of the rules, as `:unknown_rule`.
-- `report` refuses for just the five reasons under "Results that come back late", and gives the first that applies.
+- `report` refuses for just the six reasons under "Results that come back late", and gives the first that applies.
 - A call that's refused changes nothing.
 
 **Rounding**
@@ -249,10 +299,11 @@ fn main() {
 **Only tested**, besides blended shares and saving through JSON:
 - That a sound design is accepted, and that other mistakes are refused, such as the same rule twice with its conditions in another order.
 - That your own term "not hot" comes before the opposite of "hot".
-- Which mistake a refusal names, apart from `report`'s and `lock`'s.
+- Which mistake a refusal names, apart from those under "Refusals".
+- That suggestions train no rule, when they're made as shown above.
 - The order of the uncovered readings, and their `terms`.
 
-Besides examples, the tests run generated designs of four inputs beside a plain model, through every kind of call, and check that designs with odd names, shapes and numbers are accepted. Scripts check that many names don't make a design slow to read, and what a long wait costs in time and memory.
+Besides examples, the tests run generated designs of four inputs beside a plain model, through every kind of call, with limits and without, and check that designs with odd names, shapes and numbers are accepted. Scripts check that many names don't make a design slow to read, and what a long wait costs in time and memory.
 
 **Checked at run time:** that the 64-bit gap count doesn't overflow.
 
