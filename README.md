@@ -299,7 +299,7 @@ fn main() {
 **Only tested**, besides blended shares and saving through JSON:
 - That a sound design is accepted, and that other mistakes are refused, such as the same rule twice with its conditions in another order.
 - That your own term "not hot" comes before the opposite of "hot".
-- Which mistake a refusal names, apart from those under "Refusals".
+- Which mistake a refusal names, apart from `learn`'s, `report`'s, `lock`'s and `:reading_out_of_range`.
 - That suggestions train no rule, when they're made as shown above.
 - The order of the uncovered readings, and their `terms`.
 
