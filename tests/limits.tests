@@ -1,7 +1,7 @@
 // Numbers that a dosing plant's design says can't be true.
 
-import fuzzy { Controller, Design, Range }
-import ./dosing { feed, outputs, thin_or_thick }
+import fuzzy { Controller, Credit, Design, Input, Range, Receipt, Uncovered }
+import ./dosing { cut_short, feed, moved, outputs, thin, thin_or_thick }
 
 fn with_largest_error(largest_error: F64) -> Controller {
   Controller(Design { ..thin_or_thick(), largest_error })
@@ -79,4 +79,40 @@ test "with no limits declared, any finite error or reading is believed" {
   _ = doser.report(80.0, 10m, 10m, now: 60m)
   expect outputs(doser) == [100.0, 100.0]
   expect doser.decide([("feed", 9999.0)], 60m).command == 25.0 and doser.gap_count == 1
+}
+
+test "an input that no rule mentions keeps its range, and is uncovered without being a gap" {
+  var design = thin_or_thick()
+  design.inputs.push(Input { name: "speed", terms: [], range: Range { low: 0.0, high: 3.0 } })
+  var doser = Controller(design)
+  expect doser.decide([("feed", 5.0), ("speed", 4.0)], 0m) fails fuzzy.Error(e)
+    and "{e}" == "the reading of 'speed' is outside its range"
+
+  decision = doser.decide([("feed", 5.0), ("speed", 3.0)], 0m)
+  expect decision.command == 50.0 and doser.gap_count == 0
+  expect decision.uncovered == [Uncovered { input: "speed", reading: 3.0, terms: [] }]
+}
+
+test "an impossible reading doesn't end a sample's stretch, and a repeated result counts again" {
+  var doser = Controller(with_range(-10.0, 40.0))
+  feed(edit doser, 0.0, 0m)
+  expect doser.decide([("feed", 9999.0)], 20m) fails :reading_out_of_range("feed")
+  doser.pause(30m)
+  expect doser.report(8.0, 10m, 50m, now: 60m)
+    == Receipt { credits: [moved(thin, 0.75, 50.0, 62.0)], uncredited: 0.25 }
+  expect doser.report(8.0, 10m, 50m, now: 60m)
+    == Receipt { credits: [moved(thin, 0.75, 62.0, 74.0)], uncredited: 0.25 }
+}
+
+test "the largest error doesn't limit restoring, and still holds once the rule is locked" {
+  var doser = with_largest_error(1.0)
+  feed(edit doser, 0.0, 0m)
+  doser.restore(Map.of_pairs([(thin, 98.0)]))
+  expect doser.report(1.0, 10m, 10m, now: 10m).credits == [moved(thin, 1.0, 98.0, 100.0)]
+  expect doser.report(1.0, 10m, 10m, now: 10m).credits == [cut_short(thin, 1.0, 100.0, 100.0)]
+
+  doser.lock(thin)
+  expect doser.report(1.0, 10m, 10m, now: 10m).credits
+    == [Credit { ..moved(thin, 1.0, 100.0, 100.0), is_locked: true }]
+  expect doser.report(2.0, 10m, 10m, now: 10m) fails :error_too_large
 }

@@ -2,7 +2,9 @@
 
 import fuzzy { Controller, Credit, Design, Receipt }
 import random
-import ./dosing { cut_short, dosing, feed, impatient, lumpy, moved, outputs, thick, thin }
+import ./dosing {
+  cut_short, dosing, feed, impatient, lumpy, moved, outputs, thick, thin, thin_or_thick,
+}
 
 // The feed is thin at each of the first times.
 fn after_a_shift(design: Design, first_times: [Duration] = [0m]) -> Controller {
@@ -42,6 +44,14 @@ test "a blended sample is shared by time, and not by the number of decisions" {
   )
 
   expect outputs(doser) == [56.0, 54.0, 80.0] and doser.gap_count == 1
+}
+
+test "a blended sample goes by shares, and not by fits" {
+  var doser = Controller(Design { ..thin_or_thick(), rules: [thin] })
+  expect doser.decide([("feed", 5.0)], 0m).command == 50.0
+  expect doser.decide([("feed", 10.0)], 20m).command == 25.0
+  expect doser.report(8.0, 10m, 50m, now: 60m)
+    == receipt([moved(thin, 0.5, 50.0, 58.0)], uncredited: 0.5)
 }
 
 test "a stretch may begin before the first decision, and leaves out one at its very end" {
