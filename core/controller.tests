@@ -1,5 +1,5 @@
 import ./design { Action, Range, Term }
-import ./samples { at, chilly, comfortable, heating, overheated, recovering }
+import ./heater { at, chilly, comfortable, heating, overheated, recovering }
 
 test "a rule that applies alone gives its own output, however weakly it fits" {
   var heater = Controller(heating())

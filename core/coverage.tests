@@ -1,6 +1,6 @@
 import ./controller { Controller }
 import ./design { Design }
-import ./samples { at, chilly, comfortable, heating }
+import ./heater { at, chilly, comfortable, heating }
 
 fn uncovered_by(rules: [Text], room: F64, trend: F64) -> List<Uncovered> {
   var heater = Controller(Design { ..heating(), rules, locked_rules: [] })

@@ -1,4 +1,4 @@
-import ./samples { chilly, heating }
+import ./heater { chilly, heating }
 
 test "a sound design is accepted" { heating().check() }
 

@@ -1,11 +1,10 @@
 import ./controller { Controller }
 import ./design { Design }
-import ./samples { at, heating }
+import ./heater { at, heating }
+import ../tests/helpers { outputs }
 
 // The rules are chilly, recovering, comfortable and overheated, which is locked.
 const untouched: List<F64> = [80.0, 40.0, 40.0, 0.0]
-
-fn outputs(heater: Controller) -> List<F64> { heater.rules.map(rule => rule.output) }
 
 test "an error is shared among the rules by their part in the command" {
   var heater = Controller(heating())

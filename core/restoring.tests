@@ -1,6 +1,7 @@
 import json
 import ./controller { Controller }
-import ./samples { at, chilly, comfortable, heating, overheated, recovering }
+import ./heater { at, chilly, comfortable, heating, overheated, recovering }
+import ../tests/helpers { outputs }
 
 test "what's been learned goes through JSON into a new controller" {
   var first = Controller(heating()), second = Controller(heating())
@@ -18,7 +19,7 @@ test "outputs that have learned their way to either end of their ranges can be r
   _ = first.decide(at(17.0, -2.0), 0s)
   first.learn(error, 10s)
   second.restore(first.learned())
-  expect second.rules.map(rule => rule.output) == ends
+  expect outputs(second) == ends
 }
 
 test "every free rule is saved, so restoring undoes all that was learned since" {
@@ -47,7 +48,7 @@ test "restoring keeps the gap count, the time, and the decisions that await feed
 test "rules that aren't named keep their outputs" {
   var heater = Controller(heating())
   heater.restore(Map.of_pairs([(comfortable, 60.0)]))
-  expect heater.rules.map(rule => rule.output) == [80.0, 40.0, 60.0, 0.0]
+  expect outputs(heater) == [80.0, 40.0, 60.0, 0.0]
 }
 
 test "one bad entry refuses them all" {

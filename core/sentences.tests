@@ -1,6 +1,6 @@
 import ./conditions { fit_all }
 import ./design { Term }
-import ./samples { chilly, heating, recovering }
+import ./heater { chilly, heating, recovering }
 
 fn fit_of(sentence: Str, room: F64, trend: F64) -> F64 {
   fit_all(read_sentence(sentence, Vocabulary(heating())).conditions, [room, trend])

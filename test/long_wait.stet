@@ -1,8 +1,9 @@
 // Makes a decision each second for weeks, and checks what a long wait costs in time and memory.
 
-import fuzzy { Action, Controller, Design, Input, Term }
+import fuzzy { Controller, Design }
 import random
 import unix { Process }
+import ../tests/dosing_plant { plant, with_lumpy_feed }
 
 const day = 24h
 const week = 7 * day
@@ -14,25 +15,7 @@ const most_growth = 3_000_000
 data Wrong { what: Text }
 
 fn doser_with(longest_wait: Duration) -> Controller {
-  terms: List<Term> = [
-    Term { name: "thin", shape: :triangle(-10.0, 0.0, 10.0) },
-    Term { name: "thick", shape: :triangle(0.0, 10.0, 20.0) },
-    Term { name: "lumpy", shape: :triangle(10.0, 20.0, 30.0) },
-  ]
-
-  Controller(Design {
-    inputs: [Input { name: "feed", terms }],
-    actions: [
-      Action { name: "dose", start: 50.0, low: 0.0, high: 100.0 },
-      Action { name: "flush", start: 80.0, low: 0.0, high: 100.0 },
-    ],
-    rules: ["if feed is thin then dose", "if feed is thick then dose"],
-    locked_rules: ["if feed is lumpy then flush"],
-    fallback: 25.0,
-    response_delay: 10m,
-    learning_rate: 2.0,
-    longest_wait,
-  })
+  Controller(Design { ..with_lumpy_feed(plant()), longest_wait })
 }
 
 // Returns how long it took to make a decision and give feedback in each of these seconds.

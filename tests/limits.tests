@@ -1,20 +1,11 @@
 // Numbers that a dosing plant's design says can't be true.
 
-import fuzzy { Controller, Credit, Design, Input, Range, Receipt, Uncovered }
-import ./dosing { cut_short, feed, moved, outputs, thin, thin_or_thick }
-
-fn with_largest_error(largest_error: F64) -> Controller {
-  Controller(Design { ..thin_or_thick(), largest_error })
-}
-
-fn with_range(low: F64, high: F64) -> Design {
-  var design = thin_or_thick()
-  design.inputs[0].range = Range { low, high }
-  design
-}
+import fuzzy { Controller, Design, Input, Range, Uncovered }
+import ./dosing_plant { lab_plant, thin, with_feed_range, with_largest_error }
+import ./helpers { cut_short, feed, locked, moved, outputs, receipt }
 
 test "a wild error is refused and changes nothing, but one of just the largest size is accepted" {
-  var doser = with_largest_error(20.0)
+  var doser = Controller(with_largest_error(lab_plant(), 20.0))
   feed(edit doser, 5.0, 0m)
   before = doser
   expect doser.report(80.0, 10m, 10m, now: 60m) fails :error_too_large
@@ -29,7 +20,7 @@ test "a wild error is refused and changes nothing, but one of just the largest s
 }
 
 test "too large comes after not finite, and before the reasons about a measurement's times" {
-  var doser = with_largest_error(20.0)
+  var doser = Controller(with_largest_error(lab_plant(), 20.0))
   feed(edit doser, 5.0, 30m)
   expect doser.learn(80.0, 29m) fails :time_went_back
   expect doser.learn(80.0, 30m) fails :error_too_large  // It would be credited to nobody.
@@ -43,7 +34,8 @@ test "too large comes after not finite, and before the reasons about a measureme
 }
 
 test "an impossible reading is refused, even where a rule would cover it, but the ends aren't" {
-  design = Design { ..with_range(-10.0, 40.0), rules: ["if feed is not thick then dose"] }
+  var design = with_feed_range(lab_plant(), -10.0, 40.0)
+  design.rules = ["if feed is not thick then dose"]
   var doser = Controller(design)
   for reading in [9999.0, 40.5, -10.5] {
     expect doser.decide([("feed", reading)], 0m) fails :reading_out_of_range("feed")
@@ -57,7 +49,7 @@ test "an impossible reading is refused, even where a rule would cover it, but th
 }
 
 test "an impossible reading is neither a gap nor a pause" {
-  var doser = Controller(with_range(-10.0, 40.0))
+  var doser = Controller(with_feed_range(lab_plant(), -10.0, 40.0))
   feed(edit doser, 0.0, 0m)
   expect doser.decide([("feed", 9999.0)], 5m) fails :reading_out_of_range("feed")
   expect doser.gap_count == 0
@@ -68,13 +60,13 @@ test "an impossible reading is neither a gap nor a pause" {
 }
 
 test "a range may be a single reading, and terms may reach beyond it" {
-  var doser = Controller(with_range(5.0, 5.0))
+  var doser = Controller(with_feed_range(lab_plant(), 5.0, 5.0))
   expect doser.decide([("feed", 5.0)], 0m).command == 50.0
   expect doser.decide([("feed", 6.0)], 0m) fails :reading_out_of_range("feed")
 }
 
 test "with no limits declared, any finite error or reading is believed" {
-  var doser = Controller(thin_or_thick())
+  var doser = Controller(lab_plant())
   feed(edit doser, 5.0, 0m)
   _ = doser.report(80.0, 10m, 10m, now: 60m)
   expect outputs(doser) == [100.0, 100.0]
@@ -82,7 +74,7 @@ test "with no limits declared, any finite error or reading is believed" {
 }
 
 test "an input that no rule mentions keeps its range, and is uncovered without being a gap" {
-  var design = thin_or_thick()
+  var design = lab_plant()
   design.inputs.push(Input { name: "speed", terms: [], range: Range { low: 0.0, high: 3.0 } })
   var doser = Controller(design)
   expect doser.decide([("feed", 5.0), ("speed", 4.0)], 0m) fails fuzzy.Error(e)
@@ -94,25 +86,24 @@ test "an input that no rule mentions keeps its range, and is uncovered without b
 }
 
 test "an impossible reading doesn't end a sample's stretch, and a repeated result counts again" {
-  var doser = Controller(with_range(-10.0, 40.0))
+  var doser = Controller(with_feed_range(lab_plant(), -10.0, 40.0))
   feed(edit doser, 0.0, 0m)
   expect doser.decide([("feed", 9999.0)], 20m) fails :reading_out_of_range("feed")
   doser.pause(30m)
   expect doser.report(8.0, 10m, 50m, now: 60m)
-    == Receipt { credits: [moved(thin, 0.75, 50.0, 62.0)], uncredited: 0.25 }
+    == receipt([moved(thin, 0.75, 50.0, 62.0)], uncredited: 0.25)
   expect doser.report(8.0, 10m, 50m, now: 60m)
-    == Receipt { credits: [moved(thin, 0.75, 62.0, 74.0)], uncredited: 0.25 }
+    == receipt([moved(thin, 0.75, 62.0, 74.0)], uncredited: 0.25)
 }
 
 test "the largest error doesn't limit restoring, and still holds once the rule is locked" {
-  var doser = with_largest_error(1.0)
+  var doser = Controller(with_largest_error(lab_plant(), 1.0))
   feed(edit doser, 0.0, 0m)
   doser.restore(Map.of_pairs([(thin, 98.0)]))
   expect doser.report(1.0, 10m, 10m, now: 10m).credits == [moved(thin, 1.0, 98.0, 100.0)]
   expect doser.report(1.0, 10m, 10m, now: 10m).credits == [cut_short(thin, 1.0, 100.0, 100.0)]
 
   doser.lock(thin)
-  expect doser.report(1.0, 10m, 10m, now: 10m).credits
-    == [Credit { ..moved(thin, 1.0, 100.0, 100.0), is_locked: true }]
+  expect doser.report(1.0, 10m, 10m, now: 10m).credits == [locked(thin, 1.0, 100.0)]
   expect doser.report(2.0, 10m, 10m, now: 10m) fails :error_too_large
 }

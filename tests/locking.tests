@@ -1,11 +1,12 @@
 // Locking a rule while a dosing plant's controller runs.
 
-import fuzzy { Controller, Credit, Receipt }
-import ./dosing { cut_short, dosing, feed, lumpy, moved, outputs, thick, thin }
+import fuzzy { Controller }
+import ./dosing_plant { lab_plant, lumpy, thick, thin, with_lumpy_feed }
+import ./helpers { cut_short, feed, locked, moved, outputs, receipt }
 
 // Thin and thick have both learned their way to 54.
 fn tuned() -> Controller {
-  var doser = Controller(dosing())
+  var doser = Controller(with_lumpy_feed(lab_plant()))
   feed(edit doser, 5.0, 0m)
   doser.learn(4.0, 10m)
   doser
@@ -36,11 +37,10 @@ test "a rule that's been locked keeps its place and is blended, but feedback doe
 
 test "results for decisions from before a lock move only the other rules" {
   var doser = with_thin_locked()
-  held = Credit { ..moved(thin, 0.5, 54.0, 54.0), is_locked: true }
   expect doser.report(8.0, 10m, 10m, now: 60m)
-    == Receipt { credits: [held, moved(thick, 0.5, 54.0, 62.0)], uncredited: 0.0 }
+    == receipt([locked(thin, 0.5, 54.0), moved(thick, 0.5, 54.0, 62.0)])
   expect doser.report(100.0, 10m, 40m, now: 60m)
-    == Receipt { credits: [held, cut_short(thick, 0.5, 62.0, 100.0)], uncredited: 0.0 }
+    == receipt([locked(thin, 0.5, 54.0), cut_short(thick, 0.5, 62.0, 100.0)])
   expect outputs(doser) == [54.0, 100.0, 80.0]
 }
 
@@ -77,7 +77,7 @@ test "a sentence that isn't exactly a rule's is refused" {
 
 test "an oddly spaced rule is locked by its sentence as the design wrote it" {
   spaced = " if feed is  thin then dose"
-  var design = dosing()
+  var design = with_lumpy_feed(lab_plant())
   design.rules = [spaced, thick]
   var doser = Controller(design)
   expect doser.lock(thin) fails :unknown_rule(_)
@@ -99,7 +99,7 @@ test "what a rule learned before its lock survives a restart, and the lock doesn
   saved = with_thin_locked().learned()
   expect saved == Map.of_pairs([(thin, 54.0), (thick, 54.0)])
 
-  var restarted = Controller(dosing())
+  var restarted = Controller(with_lumpy_feed(lab_plant()))
   restarted.restore(saved)
   expect outputs(restarted) == [54.0, 54.0, 80.0] and locks(restarted) == [false, false, true]
 }

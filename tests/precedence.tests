@@ -1,7 +1,8 @@
 // Which mistake a refusal names, when a design or a set of readings has several.
 
-import fuzzy { Controller, Design, Range }
-import ./dosing { feed, thin_or_thick }
+import fuzzy { Controller, Design }
+import ./dosing_plant { lab_plant, with_feed_range }
+import ./helpers { feed }
 
 fn refusal_of(design: Design) -> Text {
   _ = Controller(design) catch e { return "{e}" }
@@ -14,7 +15,7 @@ fn refusal_at(edit doser: Controller, readings: [(Str, F64)], now: Duration) -> 
 }
 
 test "a repeated rule comes before a bad fallback, and that before a bad sentence" {
-  var design = Design { ..thin_or_thick(), rules: ["dose"] }
+  var design = Design { ..lab_plant(), rules: ["dose"] }
   expect Controller(design) fails :bad_sentence("dose")
   design.fallback = F64.nan()
   expect Controller(design) fails :bad_fallback
@@ -23,7 +24,7 @@ test "a repeated rule comes before a bad fallback, and that before a bad sentenc
 }
 
 test "a rule's twin is refused as a repeat, before either is found to have an unknown term" {
-  var design = Design { ..thin_or_thick(), rules: ["if feed is wet and feed is thin then dose"] }
+  var design = Design { ..lab_plant(), rules: ["if feed is wet and feed is thin then dose"] }
   expect Controller(design) fails :unknown_term(_, "wet")
 
   twin = "if feed is thin and feed is wet then dose"
@@ -32,9 +33,7 @@ test "a rule's twin is refused as a repeat, before either is found to have an un
 }
 
 test "the time comes before an unknown input, and that or a repeat before an input's range" {
-  var design = thin_or_thick()
-  design.inputs[0].range = Range { low: -10.0, high: 40.0 }
-  var doser = Controller(design)
+  var doser = Controller(with_feed_range(lab_plant(), -10.0, 40.0))
   feed(edit doser, 5.0, 10m)
   expect refusal_at(edit doser, [("feed", 9999.0), ("speed", 1.0)], 9m)
     == "the time is earlier than one that was given before"

@@ -1,7 +1,7 @@
 // README.md's guide to choosing a learning rate, on a dosing plant whose right dose is 55.
 
 import fuzzy { Controller, Design }
-import ./dosing { thin_or_thick }
+import ./dosing_plant { lab_plant }
 
 const right_dose = 55.0
 const interval = 10m
@@ -17,7 +17,7 @@ data Plant {
 
 // Returns each command.
 fn Plant.run(self, learning_rate: F64, days: Int) -> List<F64> {
-  var doser = Controller(Design { ..thin_or_thick(), response_delay: @delay, learning_rate })
+  var doser = Controller(Design { ..lab_plant(), response_delay: @delay, learning_rate })
   var commands = List<F64>()
   for step in 0..days * decisions_per_day {
     now = step * interval

@@ -1,14 +1,13 @@
 // Results that come back late from a dosing plant's lab.
 
-import fuzzy { Controller, Credit, Design, Receipt }
+import fuzzy { Controller, Design }
 import random
-import ./dosing {
-  cut_short, dosing, feed, impatient, lumpy, moved, outputs, thick, thin, thin_or_thick,
-}
+import ./dosing_plant { lab_plant, lumpy, plant, thick, thin, with_lumpy_feed }
+import ./helpers { cut_short, feed, locked, moved, outputs, receipt }
 
-// The feed is thin at each of the first times.
+// Runs the design with lumpy feed added. The feed is thin at each of the first times.
 fn after_a_shift(design: Design, first_times: [Duration] = [0m]) -> Controller {
-  var doser = Controller(design)
+  var doser = Controller(with_lumpy_feed(design))
   for time in first_times { feed(edit doser, 0.0, time) }
   feed(edit doser, 5.0, 20m)
   feed(edit doser, 40.0, 40m)
@@ -18,16 +17,8 @@ fn after_a_shift(design: Design, first_times: [Duration] = [0m]) -> Controller {
   doser
 }
 
-fn locked(share: F64) -> Credit {
-  Credit { ..moved(lumpy, share, 80.0, 80.0), is_locked: true }
-}
-
-fn receipt(take credits: List<Credit>, uncredited: F64 = 0.0) -> Receipt {
-  Receipt { credits, uncredited }
-}
-
 test "spot samples go to the decision in force one delay earlier, in any order" {
-  var doser = after_a_shift(dosing())
+  var doser = after_a_shift(lab_plant())
   expect doser.report(4.0, 30m, 30m, now: 100m)
     == receipt([moved(thin, 0.5, 50.0, 54.0), moved(thick, 0.5, 50.0, 54.0)])
   expect doser.report(4.0, 29m, 29m, now: 100m) == receipt([moved(thin, 1.0, 54.0, 62.0)])
@@ -37,9 +28,9 @@ test "spot samples go to the decision in force one delay earlier, in any order" 
 
 test "a blended sample is shared by time, and not by the number of decisions" {
   times: List<Duration> = if each(false, true) { [0m] } else { [0m, 1m, 2m, 3m] }
-  var doser = after_a_shift(dosing(), times)
+  var doser = after_a_shift(lab_plant(), times)
   expect doser.report(8.0, 10m, 90m, now: 100m) == receipt(
-    [moved(thin, 0.375, 50.0, 56.0), moved(thick, 0.25, 50.0, 54.0), locked(0.125)],
+    [moved(thin, 0.375, 50.0, 56.0), moved(thick, 0.25, 50.0, 54.0), locked(lumpy, 0.125, 80.0)],
     uncredited: 0.25,
   )
 
@@ -47,7 +38,7 @@ test "a blended sample is shared by time, and not by the number of decisions" {
 }
 
 test "a blended sample goes by shares, and not by fits" {
-  var doser = Controller(Design { ..thin_or_thick(), rules: [thin] })
+  var doser = Controller(Design { ..lab_plant(), rules: [thin] })
   expect doser.decide([("feed", 5.0)], 0m).command == 50.0
   expect doser.decide([("feed", 10.0)], 20m).command == 25.0
   expect doser.report(8.0, 10m, 50m, now: 60m)
@@ -55,22 +46,25 @@ test "a blended sample goes by shares, and not by fits" {
 }
 
 test "a stretch may begin before the first decision, and leaves out one at its very end" {
-  var doser = after_a_shift(dosing())
+  var doser = after_a_shift(lab_plant())
   expect doser.report(4.0, -10m, 30m, now: 100m)
     == receipt([moved(thin, 0.5, 50.0, 54.0)], uncredited: 0.5)
 }
 
 test "results stop at the limits, and mix with ordinary feedback" {
-  var doser = after_a_shift(dosing())
-  expect doser.report(100.0, 10m, 90m, now: 100m).credits
-    == [cut_short(thin, 0.375, 50.0, 100.0), moved(thick, 0.25, 50.0, 100.0), locked(0.125)]
+  var doser = after_a_shift(lab_plant())
+  expect doser.report(100.0, 10m, 90m, now: 100m).credits == [
+    cut_short(thin, 0.375, 50.0, 100.0),
+    moved(thick, 0.25, 50.0, 100.0),
+    locked(lumpy, 0.125, 80.0),
+  ]
   doser.learn(-5.0, 100m)
   expect outputs(doser) == [100.0, 90.0, 80.0]
   expect doser.report(-4.0, 29m, 29m, now: 100m) == receipt([moved(thin, 1.0, 100.0, 92.0)])
 }
 
 test "a result can be reported until exactly the longest wait after it began" {
-  var doser = after_a_shift(dosing())
+  var doser = after_a_shift(lab_plant())
   expect doser.report(1.0, 10m, 90m, now: 131m) fails :too_old
   expect doser.report(1.0, 10m, 10m, now: 130m + 1us) fails :too_old
   expect doser.report(1.0, 10m, 10m, now: 130m) == receipt([moved(thin, 1.0, 50.0, 52.0)])
@@ -78,19 +72,19 @@ test "a result can be reported until exactly the longest wait after it began" {
 }
 
 test "a refusal gives the first reason that applies, and changes nothing" {
-  var doser = after_a_shift(dosing())
+  var doser = after_a_shift(lab_plant())
   expect doser.report(F64.nan(), 60m, 50m, now: 79m) fails :time_went_back
   expect doser.report(F64.nan(), 60m, 50m, now: 100m) fails :error_not_finite
   expect doser.report(-F64.infinity(), 50m, 60m, now: 100m) fails :error_not_finite
   expect doser.report(1.0, 120m, 110m, now: 100m) fails :ends_before_it_begins
   expect doser.report(1.0, -30m, 101m, now: 100m) fails :ends_after_now
-  expect doser == after_a_shift(dosing())
+  expect doser == after_a_shift(lab_plant())
   feed(edit doser, 0.0, 80m)
-  expect Controller(Design { ..dosing(), longest_wait: -1m }) fails :bad_longest_wait
+  expect Controller(Design { ..lab_plant(), longest_wait: -1m }) fails :bad_longest_wait
 }
 
 test "with no wait declared, only a sample that's measured now is accepted" {
-  var doser = after_a_shift(impatient()), fed_back = after_a_shift(impatient())
+  var doser = after_a_shift(plant()), fed_back = after_a_shift(plant())
   expect doser.report(4.0, 100m, 100m, now: 100m) == receipt([moved(thick, 1.0, 50.0, 58.0)])
   fed_back.learn(4.0, 100m)
   expect doser == fed_back
@@ -98,14 +92,14 @@ test "with no wait declared, only a sample that's measured now is accepted" {
 }
 
 test "a rule that's already at its limit is listed, and cut short only if it's pushed further" {
-  var doser = after_a_shift(dosing())
+  var doser = after_a_shift(lab_plant())
   expect doser.report(-F64.max_value(), 10m, 10m, 100m).credits == [cut_short(thin, 1.0, 50.0, 0.0)]
   expect doser.report(-1.0, 10m, 10m, 100m).credits == [cut_short(thin, 1.0, 0.0, 0.0)]
   expect doser.report(0.0, 10m, 10m, 100m).credits == [moved(thin, 1.0, 0.0, 0.0)]
 }
 
 test "a decision that was replaced at once isn't credited" {
-  var doser = Controller(dosing())
+  var doser = Controller(lab_plant())
   feed(edit doser, 0.0, 0m)
   feed(edit doser, 10.0, 5m)
   feed(edit doser, 0.0, 5m)
@@ -113,7 +107,7 @@ test "a decision that was replaced at once isn't credited" {
 }
 
 test "a result nudges restored outputs, but nobody from before a restart" {
-  var doser = after_a_shift(dosing()), restarted = Controller(dosing())
+  var doser = after_a_shift(lab_plant()), restarted = Controller(with_lumpy_feed(lab_plant()))
   doser.restore(Map.of_pairs([(thin, 20.0)]))
   expect doser.report(1.0, 10m, 20m, now: 100m) == receipt([moved(thin, 1.0, 20.0, 22.0)])
 
@@ -125,7 +119,7 @@ test "a result nudges restored outputs, but nobody from before a restart" {
 
 test "times at the ends of their range aren't clamped" {
   longest = Duration.from_seconds(Int.max_value())
-  var doser = Controller(Design { ..dosing(), response_delay: longest, longest_wait: longest })
+  var doser = Controller(Design { ..lab_plant(), response_delay: longest, longest_wait: longest })
   feed(edit doser, 0.0, -longest)
   expect doser.report(1.0, -longest / 2, longest / 2, now: longest / 2)
     == receipt([moved(thin, 0.5, 50.0, 51.0)], uncredited: 0.5)
@@ -135,7 +129,7 @@ test "times at the ends of their range aren't clamped" {
 // The feed changes every hour, and the lab takes one to six hours over each hour's blended sample.
 // Returns how far off the doses were on the last of ten days.
 fn run_plant(seed: u64, is_measured_time_given: Bool) -> F64 {
-  var doser = Controller(Design { ..dosing(), learning_rate: 0.5, longest_wait: 8h })
+  var doser = Controller(Design { ..lab_plant(), learning_rate: 0.5, longest_wait: 8h })
   var rng = random.new(seed), at_lab = List<(Int, Int, F64)>(), errors = List<F64>()
   for hour in 0..240 {
     now = hour * 1h

@@ -1,4 +1,4 @@
-// A design that several files of tests share. Its numbers are chosen so that their sums are exact.
+// The heater that core's tests share. Its numbers are chosen so that their sums are exact.
 
 import ./design { Action, Design, Input, Term }
 
