@@ -1,6 +1,8 @@
-// Runs generated designs beside a plain model, which forgets nothing and calls none of the package.
+// Runs generated designs beside a plain model, which forgets nothing and works out its answers
+// with none of the package's code.
 
 import fuzzy { Action, Contribution, Controller, Credit, Design, Input, Range, Term, Uncovered }
+import ./helpers { outputs }
 
 // The inputs have the same terms, one of each shape, and none of those fits a reading of 12.
 type Axis = w | x | y | z
@@ -14,37 +16,41 @@ table Aim | start: F64 | low: F64 | high: F64 {
   up      | 3.0        | 0.0      | 9.0
 }
 
-type Few = Int where 0 <= it <= 3
-type Mistake = Int where -8 <= it <= 8
+// These are all in seconds.
+type Delay = Int where 0 <= it <= 3
+type Wait = Int where 0 <= it <= 12
+type Elapsed = Int where 0 <= it <= 3
+type Length = Int where 0 <= it <= 12
+
+type Position = Int where 0 <= it <= 3
+type MeasuredError = Int where -8 <= it <= 8
+type Output = Int where -7 <= it <= 10
 
 data Clause { axis: Axis, is_negated: Bool, word: Word }
 type Clauses = List<Clause> where 1 <= it.size <= 5
 data Written { clauses: Clauses, aim: Aim, is_locked: Bool }
 
-type Output = Int where -7 <= it <= 10
-
-type Seconds = Int where 0 <= it <= 12
-
 // A result from a lab. Its measurement ended `ago` seconds before it's reported.
-data Sample { error: Mistake, ago: Few, length: Seconds }
+data Sample { error: MeasuredError, ago: Elapsed, length: Length }
 
 // The rarer calls share one case, so that they don't crowd out decisions and their feedback.
-type Call = decide(Readings) | learn(Mistake) | report(Sample) | pause | rare(RareCall)
+type Call = decide(Readings) | learn(MeasuredError) | report(Sample) | pause | rare(RareCall)
 
 type RareCall =
   | save
   | restore
-  | restore_edited(Few, Output)  // One entry is set by hand, for a rule that may be locked or gone.
-  | lock(Few, Readings)          // The rule may be locked already, or not be there.
+  | restore_edited(Position, Output)  // One entry is set by hand. Its rule may be locked or gone.
+  | lock(Position, Readings)          // The rule may be locked already, or not be there.
   | restart
   | misuse(Readings)
 
-data Step { seconds_later: Few, call: Call }
+data Step { seconds_later: Elapsed, call: Call }
 
 type Largest = Int where 1 <= it <= 7
 
-// A range that leaves out this many readings at each end. Wider margins would refuse nearly all.
-data Margins { low: Few, high: Few }
+// How many readings a range leaves out at one end. Wider margins would refuse nearly all.
+type Margin = Int where 0 <= it <= 3
+data Margins { low: Margin, high: Margin }
 
 // What a design says can be true.
 data Limits { largest_error: Largest? = none, margins: [Margins?; 4] = [none; 4] }
@@ -57,7 +63,7 @@ fn Limits.refused_axis(self, readings: Readings) -> Axis? {
   })
 }
 
-fn Limits.refuse_error(self, error: Mistake) -> Bool {
+fn Limits.refuse_error(self, error: MeasuredError) -> Bool {
   @largest_error is some(largest) and not (-largest <= error <= largest)
 }
 
@@ -78,7 +84,7 @@ fn Written.is_same_rule(self, other: Written) -> Bool {
     and other.clauses.all(clause => @clauses.has(clause))
 }
 
-fn design_of(rules: [Written], delay: Few, wait: Seconds, limits: Limits = Limits {}) -> Design {
+fn design_of(rules: [Written], delay: Delay, wait: Wait, limits: Limits = Limits {}) -> Design {
   terms: List<Term> = [
     Term { name: "small", shape: :low(1.0, 5.0) },
     Term { name: "medium", shape: :triangle(1.0, 3.0, 7.0) },
@@ -157,24 +163,95 @@ fn in_order(drawn: [Written]) -> List<Written> {
   rules.sorted_by(rule => rule.is_locked)
 }
 
+// Each `check_` method makes a call on the controller, checks the answer or the refusal, and takes
+// the same step in the model.
 type Model {
   rules: List<Written>,
-  delay: Few,
+  delay: Delay,
+  wait: Wait,
   limits: Limits,
   outputs: List<F64>,
-  saved: List<F64>,
+  saved: Map<Text, F64> = Map(),
+  now: Int = 0,
+  latest: Int? = none,  // The time of the last call that was accepted.
   shares_by_second: List<(Int, List<F64>)> = [],
   gap_count: Int = 0,
   locked_since: Set<Int> = Set(),  // The positions that have been given to `lock`.
 }
 
+fn Model.new(rules: [Written], delay: Delay, wait: Wait, limits: Limits = Limits {}) -> Model {
+  var model = Model { rules, delay, wait, limits, outputs: rules.map(rule => rule.aim.start) }
+  model.saved = model.learned()
+  model
+}
+
+fn Model.design(self) -> Design { design_of(@rules, @delay, @wait, @limits) }
+
 fn Model.is_locked(self, position: Int) -> Bool {
   @rules[position].is_locked or @locked_since.has(position)
 }
 
-fn Model.check_decision(edit self, decision: fuzzy.Decision, readings: Readings, now: Int) {
+fn Model.learned(self) -> Map<Text, F64> {
+  free = @rules.count(rule => not rule.is_locked)
+  Map.of_pairs(List.filled_by(free, position => (@rules[position].sentence(), @outputs[position])))
+}
+
+// The shares that an error measured in this second is due to.
+fn Model.shares_behind(self, measured: Int) -> List<F64> {
+  found = @shares_by_second.last_where(((second, _)) => second + @delay <= measured)
+  found?.1 else []
+}
+
+// Notes that these shares are in force from now on. A pause has none.
+fn Model.record(edit self, take shares: List<F64>) {
+  @shares_by_second.push((@now, shares))
+  @latest = @now
+}
+
+fn Model.restore(edit self, entries: Map<Text, F64>) {
+  for position, rule in @rules {
+    if entries.get(rule.sentence()) is some(output) { @outputs[position] = output }
+  }
+}
+
+fn Model.check_call(edit self, edit controller: Controller, call: Call) {
+  match call {
+    :decide(readings) => @check_decide(edit controller, readings)
+    :learn(error) => @check_learn(edit controller, error)
+    :report(sample) => {
+      ended = @now - sample.ago
+      @check_report(edit controller, sample.error, began: ended - sample.length, ended)
+    }
+    :pause => @check_pause(edit controller)
+    :rare(:save) => @check_save(controller)
+    :rare(:restore) => @check_restore(edit controller)
+    :rare(:restore_edited(position, output)) =>
+      @check_restore_edited(edit controller, position, F64(output))
+    :rare(:lock(position, readings)) => @check_lock(edit controller, position, readings)
+    :rare(:restart) => @check_restart(edit controller)
+    :rare(:misuse(readings)) => @check_misuse(edit controller, readings)
+  }
+}
+
+// Checks all that can be read from a controller between calls.
+fn Model.expect_state(self, controller: Controller) {
+  expect outputs(controller) == @outputs
+  expect controller.rules.map(rule => rule.is_locked)
+    == List.filled_by(@rules.size, position => @is_locked(position))
+  expect controller.learned() == @learned()
+  expect controller.gap_count == @gap_count
+}
+
+fn Model.check_decide(edit self, edit controller: Controller, readings: Readings) {
+  if @limits.refused_axis(readings) is some(axis) {
+    expect controller.decide(named(readings), @now * 1s) fails :reading_out_of_range(name)
+      and name == axis.name
+    return
+  }
+
+  decision = controller.decide(named(readings), @now * 1s)
   shares = shares_of(@rules, readings)
-  @shares_by_second.push((now, shares))
+  @record(shares)
 
   var command = 0.0, active = List<Contribution>()
   for position, share in shares {
@@ -206,25 +283,44 @@ fn Model.check_decision(edit self, decision: fuzzy.Decision, readings: Readings,
   expect decision.uncovered == uncovered.map(axis => uncovered_of(axis, readings))
 }
 
-// The shares that an error measured in this second is due to.
-fn Model.shares_behind(self, measured: Int) -> List<F64> {
-  found = @shares_by_second.last_where(((second, _)) => second + @delay <= measured)
-  found?.1 else []
-}
+fn Model.check_learn(edit self, edit controller: Controller, error: MeasuredError) {
+  if @limits.refuse_error(error) {
+    expect controller.learn(F64(error), @now * 1s) fails :error_too_large
+    return
+  }
 
-fn Model.learn(edit self, error: F64, now: Int) {
-  for position, share in @shares_behind(now) {
+  controller.learn(F64(error), @now * 1s)
+  @latest = @now
+  for position, share in @shares_behind(@now) {
     rule = @rules[position]
     if share > 0.0 and not @is_locked(position) {
       @outputs[position] =
-        max(rule.aim.low, min(rule.aim.high, @outputs[position] + rate * share * error))
+        max(rule.aim.low, min(rule.aim.high, @outputs[position] + rate * share * F64(error)))
     }
+  }
+}
+
+fn Model.check_report(
+  edit self,
+  edit controller: Controller,
+  error: MeasuredError,
+  began: Int,
+  ended: Int,
+) {
+  if @limits.refuse_error(error) {
+    expect controller.report(F64(error), began * 1s, ended * 1s, @now * 1s) fails :error_too_large
+  } else if @now - began > @wait {
+    expect controller.report(F64(error), began * 1s, ended * 1s, @now * 1s) fails :too_old
+  } else {
+    receipt = controller.report(F64(error), began * 1s, ended * 1s, @now * 1s)
+    @follow_receipt(receipt, F64(error), began, ended)
+    @latest = @now
   }
 }
 
 // Looks at each second of the measurement in turn. That rounds differently, so once a share is
 // seen to be near enough, the model goes on with the receipt's, and outputs still match exactly.
-fn Model.check_receipt(edit self, receipt: fuzzy.Receipt, error: F64, began: Int, ended: Int) {
+fn Model.follow_receipt(edit self, receipt: fuzzy.Receipt, error: F64, began: Int, ended: Int) {
   seconds = List.filled_by(max(ended - began, 1), second => @shares_behind(began + second))
   idle = seconds.count(shares => shares.all(share => share == 0.0))
   expect receipt.uncredited == F64(idle) / F64(seconds.size)
@@ -253,17 +349,17 @@ fn Model.check_receipt(edit self, receipt: fuzzy.Receipt, error: F64, began: Int
   expect receipt.credits == credits
 }
 
-fn Model.new(rules: [Written], delay: Few, limits: Limits = Limits {}) -> Model {
-  outputs = rules.map(rule => rule.aim.start)
-  Model { rules, delay, limits, outputs, saved: outputs }
+fn Model.check_pause(edit self, edit controller: Controller) {
+  controller.pause(@now * 1s)
+  @record([])
 }
 
-fn Model.free_outputs(self) -> Map<Text, F64> {
-  free = @rules.count(rule => not rule.is_locked)
-  Map.of_pairs(List.filled_by(free, position => (@rules[position].sentence(), @outputs[position])))
-}
-
-fn Model.check_lock(edit self, edit controller: Controller, position: Few, readings: Readings) {
+fn Model.check_lock(
+  edit self,
+  edit controller: Controller,
+  position: Position,
+  readings: Readings,
+) {
   rule = @rules.get(position) else {
     expect controller.lock("gone") fails :unknown_rule("gone")
     return
@@ -281,33 +377,24 @@ fn Model.check_lock(edit self, edit controller: Controller, position: Few, readi
   }
 }
 
-// Checks that each rule that's been locked since the start refuses what was saved, and returns the
-// entries that are left once those are dropped.
-fn Model.drop_locked(self, edit controller: Controller, saved: Map<Text, F64>) -> Map<Text, F64> {
-  var rest = copy saved
-  for position, rule in @rules {
-    if rule.is_locked or not @is_locked(position) { continue }
-    expect controller.restore(rest) fails :locked_rule(name) and name == rule.sentence()
-    _ = rest.swap_remove(rule.sentence())
-  }
-
-  rest
+fn Model.check_save(edit self, controller: Controller) {
+  @saved = @learned()
+  expect controller.learned() == @saved
 }
 
-fn Model.restore(edit self) {
-  for position, output in copy @saved {
-    if not @is_locked(position) { @outputs[position] = output }
-  }
+fn Model.check_restore(edit self, edit controller: Controller) {
+  entries = @drop_locked(edit controller)
+  controller.restore(entries)
+  @restore(entries)
 }
 
-fn Model.check_edited(
+fn Model.check_restore_edited(
   edit self,
   edit controller: Controller,
-  saved: Map<Text, F64>,
-  position: Few,
+  position: Position,
   output: F64,
 ) {
-  var edited = @drop_locked(edit controller, saved)
+  var edited = @drop_locked(edit controller)
   rule = @rules.get(position) else {
     edited["gone"] = output
     expect controller.restore(edited) fails :unknown_rule("gone")
@@ -321,21 +408,41 @@ fn Model.check_edited(
     expect controller.restore(edited) fails :out_of_range(name) and name == rule.sentence()
   } else {
     controller.restore(edited)
-    @restore()
-    @outputs[position] = output
+    @restore(edited)
   }
 }
 
+// Checks that each rule that's been locked since the start refuses what was saved, and returns the
+// entries that are left once those are dropped.
+fn Model.drop_locked(self, edit controller: Controller) -> Map<Text, F64> {
+  var rest = copy @saved
+  for position, rule in @rules {
+    if rule.is_locked or not @is_locked(position) { continue }
+    expect controller.restore(rest) fails :locked_rule(name) and name == rule.sentence()
+    _ = rest.swap_remove(rule.sentence())
+  }
+
+  rest
+}
+
+// Only the outputs are carried over, and the caller still has what it saved.
+fn Model.check_restart(edit self, edit controller: Controller) {
+  learned = controller.learned()
+  controller = Controller(@design())
+  controller.restore(learned)
+  self = Model { ..Model(@rules, @delay, @wait, @limits), outputs: @outputs, saved: @saved }
+}
+
 // The model takes no notice of these calls, so any trace that they leave shows as a disagreement.
-fn misuse(edit controller: Controller, readings: Readings, now: Int, latest: Int?) {
-  later = now * 1s + 1h
+fn Model.check_misuse(self, edit controller: Controller, readings: Readings) {
+  later = @now * 1s + 1h
   expect controller.decide(named(readings)[1..], later) fails :missing_reading("w")
   expect controller.learn(F64.nan(), later) fails :error_not_finite
   expect controller.report(F64.nan(), later, later, later) fails :error_not_finite
   expect controller.report(1.0, later, later - 1us, later) fails :ends_before_it_begins
   expect controller.report(1.0, later, later + 1us, later) fails :ends_after_now
 
-  if latest is some(second) {
+  if @latest is some(second) {
     earlier = second * 1s - 1us
     expect controller.decide(named(readings), earlier) fails :time_went_back
     expect controller.learn(1.0, earlier) fails :time_went_back
@@ -346,88 +453,25 @@ fn misuse(edit controller: Controller, readings: Readings, now: Int, latest: Int
 
 test "a controller agrees with the model" (
   drawn: List<Written>,
-  delay: Few,
-  wait: Seconds,
+  delay: Delay,
+  wait: Wait,
   drawn_limits: Limits,
   steps: List<Step>,
 ) {
   // Limits refuse many of the calls, so the same steps are also run without any.
   limits = each(Limits {}, drawn_limits)
-  rules = in_order(drawn)
-  design = design_of(rules, delay, wait, limits)
-  var controller = Controller(design), model = Model(rules, delay, limits)
-  var saved = controller.learned(), now = 0
-  var latest: Int? = none
+  var model = Model(in_order(drawn), delay, wait, limits)
+  var controller = Controller(model.design())
+  model.expect_state(controller)
   for step in steps {
-    now += step.seconds_later
-    match step.call {
-      :decide(readings) if limits.refused_axis(readings) is some(axis) => {
-        expect controller.decide(named(readings), now * 1s) fails :reading_out_of_range(name)
-          and name == axis.name
-      }
-      :decide(readings) => {
-        model.check_decision(controller.decide(named(readings), now * 1s), readings, now)
-        latest = now
-      }
-      :learn(error) if limits.refuse_error(error) =>
-        expect controller.learn(F64(error), now * 1s) fails :error_too_large
-      :learn(error) => {
-        controller.learn(F64(error), now * 1s)
-        model.learn(F64(error), now)
-        latest = now
-      }
-      :report(sample) => {
-        error = F64(sample.error)
-        ended = now - sample.ago
-        began = ended - sample.length
-        if limits.refuse_error(sample.error) {
-          expect controller.report(error, began * 1s, ended * 1s, now * 1s) fails :error_too_large
-        } else if now - began > wait {
-          expect controller.report(error, began * 1s, ended * 1s, now * 1s) fails :too_old
-        } else {
-          receipt = controller.report(error, began * 1s, ended * 1s, now * 1s)
-          model.check_receipt(receipt, error, began, ended)
-          latest = now
-        }
-      }
-      :pause => {
-        controller.pause(now * 1s)
-        model.shares_by_second.push((now, []))
-        latest = now
-      }
-      :rare(:save) => {
-        saved = controller.learned()
-        model.saved = model.outputs
-      }
-      :rare(:restore) => {
-        rest = model.drop_locked(edit controller, saved)
-        controller.restore(rest)
-        model.restore()
-      }
-      :rare(:restore_edited(position, output)) =>
-        model.check_edited(edit controller, saved, position, F64(output))
-      :rare(:lock(position, readings)) => model.check_lock(edit controller, position, readings)
-      :rare(:restart) => {
-        learned = controller.learned()
-        controller = Controller(design)
-        controller.restore(learned)
-        model = Model { ..model, shares_by_second: [], gap_count: 0, locked_since: Set() }
-        now = 0
-        latest = none
-      }
-      :rare(:misuse(readings)) => misuse(edit controller, readings, now, latest)
-    }
-
-    expect controller.rules.map(rule => rule.output) == model.outputs
-    expect controller.rules.map(rule => rule.is_locked)
-      == List.filled_by(rules.size, position => model.is_locked(position))
-    expect controller.learned() == model.free_outputs()
-    expect controller.gap_count == model.gap_count
+    model.now += step.seconds_later
+    model.check_call(edit controller, step.call)
+    model.expect_state(controller)
   }
 }
 
 // Positions among a rule's clauses. With one more clause, they still fit in a rule.
-type Picks = List<Few> where 1 <= it.size <= 4
+type Picks = List<Position> where 1 <= it.size <= 4
 
 // The second rule is made of the first one's clauses, so that the two often are or nearly are one.
 test "a design is refused just when it has one rule twice" (
@@ -451,31 +495,29 @@ test "a design is refused just when it has one rule twice" (
 // Few generated samples are both accepted and span several decisions, so this tries all of them.
 test "every measurement within the wait agrees with the model" (
   drawn: List<Written>,
-  delay: Few,
-  wait: Seconds,
-  decisions: List<(Few, Readings?)>,
-  locked: Few?,
-  error: Mistake,
+  delay: Delay,
+  wait: Wait,
+  decisions: List<(Elapsed, Readings?)>,
+  locked: Position?,
+  error: MeasuredError,
 ) {
-  rules = in_order(drawn)
-  var controller = Controller(design_of(rules, delay, wait)), model = Model(rules, delay), now = 0
+  var model = Model(in_order(drawn), delay, wait)
+  var controller = Controller(model.design())
   for (seconds_later, call) in decisions {
-    now += seconds_later
+    model.now += seconds_later
     if call is some(readings) {
-      model.check_decision(controller.decide(named(readings), now * 1s), readings, now)
+      model.check_decide(edit controller, readings)
     } else {
-      controller.pause(now * 1s)
-      model.shares_by_second.push((now, []))
+      model.check_pause(edit controller)
     }
   }
 
   if locked is some(position) { model.check_lock(edit controller, position, [4; 4]) }
+  now = model.now
   for began in now - wait..=now {
     for ended in began..=now {
-      signed = F64(if ended % 2 == 0 { error } else { -error })
-      receipt = controller.report(signed, began * 1s, ended * 1s, now * 1s)
-      model.check_receipt(receipt, signed, began, ended)
-      expect controller.rules.map(rule => rule.output) == model.outputs
+      model.check_report(edit controller, if ended % 2 == 0 { error } else { -error }, began, ended)
+      expect outputs(controller) == model.outputs
     }
   }
 }
