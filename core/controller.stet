@@ -14,7 +14,9 @@ import ./learning {
 }
 import ./readings { are_complete, are_possible, arrange, is_impossible, values_of }
 import ./receipts { Receipt, are_listed, credit_with_receipt }
-import ./restoring { are_free_outputs, are_restored, can_restore, free_outputs, restore_outputs }
+import ./restoring {
+  are_learned_outputs, are_restored, can_restore, learned_outputs, restore_outputs,
+}
 import ./rounding { amounts_add_up, amounts_make_command, shares_add_up, shares_make_one }
 import ./rules { Rule, are_declared_alike, are_locked_alike, have_same_outputs }
 import ./sentences { read_sentence, says }
@@ -86,7 +88,8 @@ pub fn Controller.new(design: Design) -> Controller fails DesignError {
   var rules = List<Rule>()
   for position, sentence in design.rules + design.locked_rules {
     meaning = read_sentence(sentence, vocabulary)
-    rules.push(Rule(sentence, meaning.conditions, meaning.action, position >= design.rules.size))
+    is_locked_by_design = position >= design.rules.size
+    rules.push(Rule(sentence, meaning.conditions, meaning.action, is_locked_by_design))
   }
 
   Controller {
@@ -362,9 +365,9 @@ pub fn Controller.lock(edit self, sentence: Str) fails Error {
 // Returns the output of each rule that the design left free, even if it's been locked since, by its
 // sentence, for the caller to save.
 pub fn Controller.learned(self) -> Map<Text, F64> {
-  claim are_free_outputs(result, @rules)
+  claim are_learned_outputs(result, @rules)
 
-  free_outputs(@rules)
+  learned_outputs(@rules)
 }
 
 // Sets the outputs of the rules that are named, and leaves the rest. If any is unknown, locked or
@@ -424,7 +427,7 @@ pub spec fn Controller.has_design_of(self, other: Controller) -> Bool {
     and identical(@fallback, other.fallback)
     and identical(@learning_rate, other.learning_rate)
     and identical(@largest_error, other.largest_error)
-    and @history.has_limits_of(other.history)
+    and @history.has_delay_and_wait_of(other.history)
     and are_declared_alike(other.rules, @rules)
 }
 

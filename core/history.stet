@@ -193,7 +193,7 @@ inline fn catch_up(
 
 // Whether the time is now `now`, and all that can still be credited is as it was.
 pub spec fn History.has_advanced(self, before: History, now: Duration) -> Bool {
-  @now == now and @has_limits_of(before) and every time: Int {
+  @now == now and @has_delay_and_wait_of(before) and every time: Int {
     if @recalls(time) { identical(@active_at(time), before.active_at(time)) }
   }
 }
@@ -205,7 +205,7 @@ pub spec fn History.has_recorded(
   active: [ActiveRule],
   now: Duration,
 ) -> Bool {
-  @now == now and @has_limits_of(before) and every time: Int {
+  @now == now and @has_delay_and_wait_of(before) and every time: Int {
     if @recalls(time) {
       identical(
         @active_at(time),
@@ -215,7 +215,7 @@ pub spec fn History.has_recorded(
   }
 }
 
-pub spec fn History.has_limits_of(self, other: History) -> Bool {
+pub spec fn History.has_delay_and_wait_of(self, other: History) -> Bool {
   @delay == other.delay and @longest_wait == other.longest_wait
 }
 

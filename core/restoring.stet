@@ -4,10 +4,10 @@ import ./errors { Error }
 import ./rules { Rule, are_declared_alike, are_locked_alike }
 
 // A rule that was locked while running is included, since a new controller needs its output.
-pub fn free_outputs(rules: [Rule]) -> Map<Text, F64> {
+pub fn learned_outputs(rules: [Rule]) -> Map<Text, F64> {
   proved require rules.all_distinct(rule => rule.sentence)
 
-  claim are_free_outputs(result, rules)
+  claim are_learned_outputs(result, rules)
 
   var outputs = Map<Text, F64>()
   for rule in rules {
@@ -18,7 +18,7 @@ pub fn free_outputs(rules: [Rule]) -> Map<Text, F64> {
 }
 
 // Whether these are the outputs of all of the rules that the design left free, and nothing else.
-pub spec fn are_free_outputs(outputs: Map<Text, F64>, rules: [Rule]) -> Bool {
+pub spec fn are_learned_outputs(outputs: Map<Text, F64>, rules: [Rule]) -> Bool {
   (every rule in rules {
     rule.is_locked_by_design
       or (outputs.get(rule.sentence) is some(output) and identical(output, rule.output))

@@ -18,7 +18,7 @@ internal fn Rule.new(
   sentence: Str,
   take conditions: List<Condition>,
   take action: Action,
-  is_locked: Bool,
+  is_locked_by_design: Bool,
 ) -> Rule {
   proved require action.is_valid()
 
@@ -27,8 +27,8 @@ internal fn Rule.new(
     conditions,
     output: action.start,
     action,
-    is_locked_by_design: is_locked,
-    is_locked,
+    is_locked_by_design,
+    is_locked: is_locked_by_design,
   }
 }
 
