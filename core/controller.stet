@@ -12,7 +12,7 @@ import ./history { History }
 import ./learning {
   are_credited, check_error, credit, follow_the_error, move_at_most, moves_are_limited,
 }
-import ./readings { are_complete, are_possible, arrange, is_impossible, values_of }
+import ./readings { are_complete, are_in_range, arrange, is_in_range, value_of, values_of }
 import ./receipts { Receipt, are_listed, credit_with_receipt }
 import ./restoring {
   are_learned_outputs, are_restored, can_restore, learned_outputs, restore_outputs,
@@ -76,7 +76,7 @@ pub type Controller {
 
   // No call ever asks the rules about a reading that can't be true.
   claim every pub method {
-    before find_active(_, values) { are_possible(values, old @inputs) }
+    before find_active(_, values) { are_in_range(values, old @inputs) }
   }
 
 pub fn Controller.new(design: Design) -> Controller fails DesignError {
@@ -108,13 +108,14 @@ pub fn Controller.new(design: Design) -> Controller fails DesignError {
 // `now` is the time since any fixed start, and can't go back from one call to the next.
 pub fn Controller.decide(edit self, readings: [(Str, F64)], now: Duration) -> Decision fails Error {
   spec is_well_formed = are_complete(readings, old @inputs) and not (old @history).is_past(now)
-  spec is_possible = every (name, value) in readings { not is_impossible(name, value, old @inputs) }
 
-  claim succeeds == (is_well_formed and is_possible)
+  claim succeeds == (is_well_formed and are_in_range(values_of(readings, @inputs), @inputs))
   claim if is_well_formed and fails { fails :reading_out_of_range(_) }
   claim if fails :reading_out_of_range(refused) {
-    any (name, value) in readings {
-      name == refused and value.is_finite() and is_impossible(name, value, @inputs)
+    any input in @inputs {
+      input.name == refused
+        and value_of(readings, refused).is_finite()
+        and not is_in_range(value_of(readings, refused), input)
     }
   }
 

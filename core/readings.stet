@@ -6,7 +6,7 @@ import ./errors { Error }
 // Returns each input's reading, in the order of the inputs.
 pub fn arrange(readings: [(Str, F64)], inputs: [Input]) -> List<F64> fails Error {
   claim succeeds
-    == (are_complete(readings, inputs) and are_possible(values_of(readings, inputs), inputs))
+    == (are_complete(readings, inputs) and are_in_range(values_of(readings, inputs), inputs))
   claim if succeeds { identical(result, values_of(readings, inputs)) }
   claim if succeeds {
     every value in result { value.is_finite() }
@@ -44,25 +44,22 @@ pub spec fn are_complete(readings: [(Str, F64)], inputs: [Input]) -> Bool {
     }
 }
 
-// Whether an input of this name has a range that leaves the value out.
-pub spec fn is_impossible(name: Str, value: F64, inputs: [Input]) -> Bool {
-  any input in inputs {
-    input.name == name and input.range is some(range) and (value < range.low or value > range.high)
-  }
+// Whether each input's value is in its range. The values are in the order of the inputs.
+pub spec fn are_in_range(values: [F64], inputs: [Input]) -> Bool {
+  values.size == inputs.size
+    and every position, input in inputs { is_in_range(values[position], input) }
 }
 
-// Whether each input that has a range has its value in it.
-pub spec fn are_possible(values: [F64], inputs: [Input]) -> Bool {
-  values.size == inputs.size and every position, input in inputs {
-    if input.range is some(range) { range.low <= values[position] <= range.high }
-  }
+// An input with no range allows any value.
+pub spec fn is_in_range(value: F64, input: Input) -> Bool {
+  if input.range is some(range) { range.low <= value <= range.high }
 }
 
 pub spec fn values_of(readings: [(Str, F64)], inputs: [Input]) -> [F64] {
   inputs.map(input => value_of(readings, input.name))
 }
 
-spec fn value_of(readings: [(Str, F64)], input: Str) -> F64 {
+pub spec fn value_of(readings: [(Str, F64)], input: Str) -> F64 {
   if readings.first_where(((name, _)) => name == input) is some((_, value)) {
     value
   } else {
