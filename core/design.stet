@@ -1,5 +1,6 @@
 // What an author declares, and the mistakes that are refused before a controller runs.
 
+import ./grammar { has_dividing_word, single_spaced, standard_form }
 import ./shapes { Shape }
 
 pub data Design {
@@ -153,18 +154,14 @@ internal fn Action.is_valid(self) -> Bool {
 
 internal fn Action.allows(self, output: F64) -> Bool { @low <= output <= @high }
 
-// Returns the words with one space between them, which is how a sentence is read.
-internal fn single_spaced(text: Str) -> Text { text.words().list().join(" ") }
-
 // A rule is read word by word, so it could never match a name with any other spacing.
 fn check_name(name: Str) fails DesignError {
   if name.is_empty() or single_spaced(name) != name { fail :bad_name(name) }
 }
 
-// These words divide a rule into its parts, so a name with one of them could be read two ways.
 fn check_condition_name(name: Str) fails DesignError {
   check_name(name)
-  if name.words().any(word => word is "is" | "and" | "then") { fail :bad_name(name) }
+  if has_dividing_word(name) { fail :bad_name(name) }
 }
 
 fn check_distinct(names: [Text]) fails DesignError {
@@ -187,14 +184,4 @@ fn check_distinct_rules(sentences: [Text]) fails DesignError {
     words = single_spaced(sentence)
     if not seen.add(standard_form(words)) { fail :duplicate(words) }
   }
-}
-
-// Sorts a rule's conditions and drops any repeats, since neither makes a difference to its fit.
-// Words that aren't a rule are left as they are, and refused when they're read.
-fn standard_form(words: Str) -> Text {
-  after_if = words.strip_prefix("if ") else return words
-  (clauses, some(action)) = after_if.cut_text(" then ") else return words
-  var conditions = clauses.split_text(" and ").sorted()
-  conditions.dedup()
-  "if {conditions.join(" and ")} then {action}"
 }

@@ -1,7 +1,8 @@
-// Reads a rule of the form "if INPUT is [not] TERM and ... then ACTION".
+// Finds what a rule's sentence means, by looking up the names in each of its parts.
 
 import ./conditions { Condition, are_sound }
-import ./design { Action, DesignError, Input, single_spaced }
+import ./design { Action, DesignError, Input }
+import ./grammar { cut_rule, single_spaced }
 import ./vocabulary { Vocabulary }
 
 pub data Meaning { conditions: List<Condition>, action: Action }
@@ -19,15 +20,12 @@ pub fn read_sentence(sentence: Str, vocabulary: Vocabulary) -> Meaning fails Des
   }
 
   words = single_spaced(sentence)
-  after_if = words.strip_prefix("if ") else fail :bad_sentence(sentence)
-  (clauses, some(name)) = after_if.cut_text(" then ") else fail :bad_sentence(sentence)
+  parts = cut_rule(words) else fail :bad_sentence(sentence)
 
   var conditions = List<Condition>()
-  for clause in clauses.split_text(" and ") {
-    conditions.push(read_clause(clause, vocabulary, sentence))
-  }
+  for clause in parts.clauses { conditions.push(read_clause(clause, vocabulary, sentence)) }
 
-  action = vocabulary.action(name) else fail :unknown_action(sentence, name)
+  action = vocabulary.action(parts.action) else fail :unknown_action(sentence, parts.action)
   Meaning { conditions, action }
 }
 
