@@ -10,7 +10,14 @@ pub fn check_error(error: F64, largest_error: F64?) fails Error {
   if largest_error is some(largest) and error.abs() > largest { fail :error_too_large }
 }
 
-// Each rule moves in proportion to its share of the command, which is a step of gradient descent.
+// Moves a rule in proportion to its share of the command, which is a step of gradient descent.
+// Returns whether its range cut the move short.
+pub fn credit_rule(edit rule: Rule, share: F64, error: F64, rate: F64) -> Bool {
+  proved require 0.0 <= share <= 1.0 and error.is_finite() and rate.is_finite()
+
+  rule.nudge(rate * share * error)
+}
+
 // A locked rule's share isn't passed on to the others.
 pub fn credit(edit rules: List<Rule>, active: [ActiveRule], error: F64, rate: F64) {
   proved require belong_to(active, rules.size) and error.is_finite() and rate.is_finite()
@@ -21,7 +28,7 @@ pub fn credit(edit rules: List<Rule>, active: [ActiveRule], error: F64, rate: F6
   for done, each in active {
     invariant are_credited(old rules, rules, active[..done], error, rate)
 
-    rules[each.position].nudge(rate * each.share * error)
+    _ = credit_rule(edit rules[each.position], each.share, error, rate)
   }
 }
 

@@ -2,7 +2,7 @@
 
 import ./averaging { Shares }
 import ./blending { ActiveRule, belong_to }
-import ./learning { are_credited, credit, follow_the_error }
+import ./learning { are_credited, credit_rule, follow_the_error }
 import ./rules { Rule }
 
 pub data Receipt {
@@ -36,21 +36,21 @@ pub fn credit_with_receipt(
   claim are_listed(result.credits, shares.active, old rules, rules, error, rate)
   claim identical(result.uncredited, shares.uncredited)
 
-  outputs = shares.active.map(each => rules[each.position].output)
-  credit(edit rules, shares.active, error, rate)
   var credits = List<Credit>()
-  for at, each in shares.active {
-    invariant are_listed(credits, shares.active[..at], old rules, rules, error, rate)
+  for done, each in shares.active {
+    invariant are_credited(old rules, rules, shares.active[..done], error, rate)
+    invariant are_listed(credits, shares.active[..done], old rules, rules, error, rate)
 
-    rule = rules[each.position]
-    wanted = outputs[at] + rate * each.share * error
+    edit rule = rules[each.position]
+    before = rule.output
+    is_cut_short = credit_rule(edit rule, each.share, error, rate)
     credits.push(Credit {
       rule: rule.sentence,
       share: each.share,
-      before: outputs[at],
+      before,
       after: rule.output,
       is_locked: rule.is_locked,
-      is_cut_short: not rule.is_locked and not rule.action.allows(wanted),
+      is_cut_short,
     })
   }
 

@@ -32,16 +32,18 @@ internal fn Rule.new(
   }
 }
 
-// Moves the output by `amount`, or as far as its range allows.
-internal fn Rule.nudge(edit self, amount: F64) {
+// Moves the output by `amount`, or as far as its range allows. Returns whether the range cut the
+// move short.
+internal fn Rule.nudge(edit self, amount: F64) -> Bool {
   proved require not amount.is_nan()
 
   claim @is_declared_as(old self) and @is_nudged(old self, amount)
   claim @is_locked == old @is_locked
 
-  if not @is_locked {
-    @output = (@output + amount).clamp(@action.low, @action.high)
-  }
+  if @is_locked { return false }
+  wanted = @output + amount
+  @output = wanted.clamp(@action.low, @action.high)
+  not @action.allows(wanted)
 }
 
 internal fn Rule.set_output(edit self, output: F64) {
