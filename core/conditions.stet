@@ -9,8 +9,6 @@ pub fn Condition.fit(self, reading: F64) -> F64 {
   proved require @shape.is_valid() and reading.is_finite()
 
   claim 0.0 <= result <= 1.0
-  claim (result > 0.0)
-    == if @is_negated { @shape.fit(reading) < 1.0 } else { @shape.fit(reading) > 0.0 }
   claim result == if @is_negated { 1.0 - @shape.fit(reading) } else { @shape.fit(reading) }
 
   fit = @shape.fit(reading)

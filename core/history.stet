@@ -167,7 +167,6 @@ inline fn catch_up(
 
   due = now.micros() - delay.micros()
   while entries.get(due_count) is some(next) and next.since.micros() <= due {
-    invariant every at in 0..due_count { entries[at].since.micros() <= due }
     decreases entries.size - due_count
 
     due_count += 1

@@ -269,7 +269,6 @@ proof fn sum_is_small(a: F64, b: F64, scale: F64) {
   require tiny <= scale <= huge, a.abs() <= 2.0 * scale, b.abs() <= scale
 
   claim (a + b).abs() <= 4.0 * scale
-  claim a + b <= a + b + 4e-15 * scale
 }
 
 proof fn product_is_small(x: F64, y: F64, x_most: F64, y_most: F64) {
