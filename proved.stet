@@ -195,7 +195,15 @@ pub fn a_lock_keeps_the_command(
   after.lock(sentence)
   expected = before.decide(readings, now)
   decision = after.decide(readings, now) catch _ { return false }
-  proof fits_agree(before, after, readings, now.micros())
+  proof fits_agree(
+    before,
+    expected.contributions,
+    after,
+    decision.contributions,
+    readings,
+    now.micros(),
+  )
+
   prove decision.contributions.size == expected.contributions.size
   prove if not expected.is_gap() { decision.command == expected.command } by {
     commands_agree(

@@ -1,36 +1,37 @@
 // Proves that a command depends on the rules' conditions and outputs, and not on their locks.
 
 import ./blending {
-  ActiveRule, Contribution, are_made_by, are_weighted_by_fit, belong_to, includes,
+  Contribution, are_made_by, are_those_that_apply, are_weighted_by_fit, includes,
   is_between_outputs, is_clamped_sum,
 }
-import ./conditions { are_met, is_weakest_fit }
 import ./controller { Controller }
-import ./rules { Rule }
 import ./sums { equal_terms }
 
-// Whether these are just the rules that apply to the readings, each with its fit.
-spec fn are_found(active: [ActiveRule], rules: [Rule], readings: [F64]) -> Bool {
-  belong_to(active, rules.size)
-    and (every position, rule in rules {
-      includes(active, position) == are_met(rule.conditions, readings)
-    })
-    and every each in active {
-      is_weakest_fit(each.fit, rules[each.position].conditions, readings)
-    }
-}
-
-// Two controllers of one design that have decided on the same readings found the same rules.
-pub proof fn fits_agree(first: Controller, second: Controller, readings: [(Str, F64)], time: Int) {
+// Two controllers of one design that have decided on the same readings found the same rules, and
+// the same fits.
+pub proof fn fits_agree(
+  first: Controller,
+  first_parts: [Contribution],
+  second: Controller,
+  second_parts: [Contribution],
+  readings: [(Str, F64)],
+  time: Int,
+) {
   spec a = first.active_at(time)
   spec b = second.active_at(time)
+  spec values = first.arranged(readings)
 
   require second.has_design_of(first)
-  require are_found(a, first.rules, first.arranged(readings))
-  require are_found(b, second.rules, first.arranged(readings))
+  require are_those_that_apply(a, first.rules, values)
+  require are_those_that_apply(b, second.rules, values)
+  require are_made_by(first_parts, a, first.rules, values)
+  require are_made_by(second_parts, b, second.rules, values)
+  require are_weighted_by_fit(first_parts), are_weighted_by_fit(second_parts)
 
   claim a.size == b.size
-  claim every at, each in a { each.position == b[at].position and each.fit == b[at].fit }
+  claim every at, each in a {
+    each.position == b[at].position and first_parts[at].fit == second_parts[at].fit
+  }
 
   // Each has the other's rules, and both are in order.
   prove every each in a { includes(b, each.position) }

@@ -10,12 +10,10 @@ pub fn Shares.of(active: [ActiveRule]) -> Shares {
   Shares { active, uncredited: if active.is_empty() { 1.0 } else { 0.0 } }
 }
 
-// A rule's fit and share, each multiplied by the microseconds that it lasted.
-type Total { fit: F64 = 0.0, share: F64 = 0.0 }
-
 pub type Tally {
-  // By the rule's position, and none for one that hasn't been active.
-  totals: List<Total?>,
+  // Each rule's shares, multiplied by the microseconds that they lasted, by the rule's position.
+  // It's none for a rule that hasn't been active.
+  totals: List<F64?>,
 
   // The microseconds in which no rule was active.
   idle: F64 = 0.0,
@@ -26,7 +24,7 @@ pub type Tally {
   // Adding an Int to 1e40 is lost in rounding, so that's no limit on a stretch.
   claim 0.0 <= @idle <= @length <= 1e40
   claim every slot in @totals {
-    if slot is some(total) { 0.0 <= total.share <= @length }
+    if slot is some(total) { 0.0 <= total <= @length }
   }
 
 pub fn Tally.new(rule_count: Size) -> Tally {
@@ -49,12 +47,9 @@ pub fn Tally.add(edit self, active: [ActiveRule], micros: Int) {
   @length += weight
   if active.is_empty() { @idle += weight }
   for each in active {
-    total = @totals[each.position] else Total {}
-    proof stays_within(total.share, old @length, each.share, weight)
-    @totals[each.position] = Total {
-      fit: total.fit + each.fit * weight,
-      share: total.share + each.share * weight,
-    }
+    total = @totals[each.position] else 0.0
+    proof stays_within(total, old @length, each.share, weight)
+    @totals[each.position] = total + each.share * weight
   }
 }
 
@@ -71,8 +66,8 @@ pub fn Tally.mean(self) -> Shares {
     invariant every earlier in 0..position { includes(active, earlier) == @has(earlier) }
 
     total = slot else continue
-    prove 0.0 <= total.share / @length <= 1.0
-    active.push(ActiveRule { position, fit: total.fit / @length, share: total.share / @length })
+    prove 0.0 <= total / @length <= 1.0
+    active.push(ActiveRule { position, share: total / @length })
   }
 
   Shares { active, uncredited: @idle / @length }

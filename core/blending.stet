@@ -5,24 +5,27 @@ import ./rules { Rule }
 import ./sums { equal_terms }
 
 // A rule that applies, by its position. `share` is its part of the total fit of all such rules.
-pub data ActiveRule { position: Size, fit: F64, share: F64 }
+pub data ActiveRule { position: Size, share: F64 }
 
-pub fn find_active(rules: [Rule], readings: [F64]) -> List<ActiveRule> {
+// What one rule put into a command.
+pub data Contribution {
+  rule: Text,
+  fit: F64,     // How well the rule applies, which is above 0 and at most 1.
+  share: F64,   // Its part of the total fit. A command's shares add up to 1.
+  output: F64,  // What the rule asks for.
+  amount: F64,  // share * output. A command is the sum of these.
+}
+
+// The rules that apply to some readings, as feedback will need them and as the caller sees them.
+pub data Weighed { active: List<ActiveRule>, contributions: List<Contribution> }
+
+pub fn weigh(rules: [Rule], readings: [F64]) -> Weighed {
   proved require every rule in rules { are_sound(rule.conditions, readings.size) }
   proved require every reading in readings { reading.is_finite() }
 
-  claim belong_to(result, rules.size)
-  claim every position, rule in rules {
-    includes(result, position) == are_met(rule.conditions, readings)
-  }
-
-  claim every each in result {
-    0.0 < each.fit <= 1.0 and is_weakest_fit(each.fit, rules[each.position].conditions, readings)
-  }
-
-  claim every each in result {
-    identical(each.share, each.fit / result.sum(other => other.fit))
-  }
+  claim are_those_that_apply(result.active, rules, readings)
+  claim are_made_by(result.contributions, result.active, rules, readings)
+  claim are_weighted_by_fit(result.contributions)
 
   var fits = List<(Size, F64)>(), total = 0.0
   for position, rule in rules {
@@ -46,9 +49,21 @@ pub fn find_active(rules: [Rule], readings: [F64]) -> List<ActiveRule> {
 
   // A search only just finds the range of a share, unless it's a step of its own.
   prove every (_, fit) in fits { 0.0 <= fit / total <= 1.0 }
-  active = fits.map(((position, fit)) => ActiveRule { position, fit, share: fit / total })
-  proof equal_terms(active, fits, each => each.fit, each => each.1)
-  active
+  active = fits.map(((position, fit)) => ActiveRule { position, share: fit / total })
+  contributions = fits.map(((position, fit)) => contribution(rules[position], fit, fit / total))
+  proof equal_terms(contributions, fits, each => each.fit, each => each.1)
+  Weighed { active, contributions }
+}
+
+fn contribution(rule: Rule, fit: F64, share: F64) -> Contribution {
+  Contribution { rule: rule.sentence, fit, share, output: rule.output, amount: share * rule.output }
+}
+
+// Whether these are just the rules that apply to the readings, in order.
+pub spec fn are_those_that_apply(active: [ActiveRule], rules: [Rule], readings: [F64]) -> Bool {
+  belong_to(active, rules.size) and every position, rule in rules {
+    includes(active, position) == are_met(rule.conditions, readings)
+  }
 }
 
 // Whether these are among that many rules, with none twice.
@@ -63,36 +78,19 @@ pub spec fn includes(active: [ActiveRule], position: Int) -> Bool {
   any each in active { each.position == position }
 }
 
-// What one rule put into a command.
-pub data Contribution {
-  rule: Text,
-  fit: F64,     // How well the rule applies, which is above 0 and at most 1.
-  share: F64,   // Its part of the total fit. A command's shares add up to 1.
-  output: F64,  // What the rule asks for.
-  amount: F64,  // share * output. A command is the sum of these.
-}
-
-pub fn contribution(rule: Rule, active: ActiveRule) -> Contribution {
-  Contribution {
-    rule: rule.sentence,
-    fit: active.fit,
-    share: active.share,
-    output: rule.output,
-    amount: active.share * rule.output,
-  }
-}
-
-// Whether there's a contribution for each active rule, with its fit, its share and its output.
+// Whether there's a contribution for each active rule, with its share, its output, and the fit of
+// its weakest condition.
 pub spec fn are_made_by(
   contributions: [Contribution],
   active: [ActiveRule],
   rules: [Rule],
+  readings: [F64],
 ) -> Bool {
   contributions.size == active.size and every at, each in contributions {
     rules.get(active[at].position) is some(rule)
       and each.rule == rule.sentence
       and identical(each.output, rule.output)
-      and identical(each.fit, active[at].fit)
+      and is_weakest_fit(each.fit, rule.conditions, readings)
       and identical(each.share, active[at].share)
   }
 }

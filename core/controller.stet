@@ -1,10 +1,10 @@
 // A running controller, which turns readings into commands and learns from errors.
 
 import ./blending {
-  ActiveRule, Contribution, are_made_by, are_weighted_by_fit, belong_to, blend, contribution,
-  find_active, includes, is_between_outputs, is_clamped_sum,
+  ActiveRule, Contribution, Weighed, are_made_by, are_weighted_by_fit, belong_to, blend, includes,
+  is_between_outputs, is_clamped_sum, weigh,
 }
-import ./conditions { are_met, are_sound, is_weakest_fit }
+import ./conditions { are_met, are_sound }
 import ./coverage { Uncovered, are_uncovered, find_uncovered }
 import ./design { Design, DesignError, Input, are_worded_differently }
 import ./errors { Error }
@@ -20,7 +20,6 @@ import ./restoring {
 import ./rounding { amounts_add_up, amounts_make_command, shares_add_up, shares_make_one }
 import ./rules { Rule, are_declared_alike, are_locked_alike, have_same_outputs }
 import ./sentences { read_sentence, says }
-import ./sums { equal_terms }
 import ./vocabulary { Vocabulary }
 
 pub data Decision {
@@ -76,7 +75,7 @@ pub type Controller {
 
   // No call ever asks the rules about a reading that can't be true.
   claim every pub method {
-    before find_active(_, values) { are_in_range(values, old @inputs) }
+    before weigh(_, values) { are_in_range(values, old @inputs) }
   }
 
 pub fn Controller.new(design: Design) -> Controller fails DesignError {
@@ -152,13 +151,12 @@ pub fn Controller.decide(edit self, readings: [(Str, F64)], now: Duration) -> De
 
   // Each rule is weighted by its weakest condition, and feedback will go by the same shares.
   claim if succeeds {
-    every each in @history.active_at(now.micros()) {
-      is_weakest_fit(each.fit, @rules[each.position].conditions, values_of(readings, @inputs))
-    }
-  }
-
-  claim if succeeds {
-    are_made_by(result.contributions, @history.active_at(now.micros()), @rules)
+    are_made_by(
+      result.contributions,
+      @history.active_at(now.micros()),
+      @rules,
+      values_of(readings, @inputs),
+    )
   }
 
   claim if succeeds { are_weighted_by_fit(result.contributions) }
@@ -184,9 +182,7 @@ pub fn Controller.decide(edit self, readings: [(Str, F64)], now: Duration) -> De
 
   if @history.is_past(now) { fail :time_went_back }
   values = arrange(readings, @inputs)
-  active = find_active(@rules, values)
-  contributions = active.map(each => contribution(@rules[each.position], each))
-  proof equal_terms(contributions, active, each => each.fit, each => each.fit)
+  Weighed { active, contributions } = take weigh(@rules, values)
   blended = blend(contributions)
   proof shares_make_one(contributions)
   prove every scale: F64 { amounts_add_up(contributions, blended else @fallback, scale) } by {

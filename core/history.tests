@@ -1,4 +1,4 @@
-fn only(position: Size) -> List<ActiveRule> { [ActiveRule { position, fit: 1.0, share: 1.0 }] }
+fn only(position: Size) -> List<ActiveRule> { [ActiveRule { position, share: 1.0 }] }
 
 fn History.due_at(edit self, now: Duration) -> List<Size> {
   require not @is_past(now)
@@ -76,7 +76,7 @@ fn interrupted() -> History {
   history
 }
 
-fn part(position: Size, share: F64) -> ActiveRule { ActiveRule { position, fit: share, share } }
+fn part(position: Size, share: F64) -> ActiveRule { ActiveRule { position, share } }
 
 test "the shares at a time are those of the entry that was then in force" {
   history = interrupted()
