@@ -7,6 +7,7 @@ must only panic explicitly
 import ./core/blending
 import ./core/controller
 import ./core/coverage
+import ./core/decisions
 import ./core/design
 import ./core/errors
 import ./core/receipts
@@ -25,7 +26,7 @@ pub type DesignError = design.DesignError
 // What runs, and what it returns.
 pub type Controller = controller.Controller
 pub type Rule = rules.Rule
-pub type Decision = controller.Decision
+pub type Decision = decisions.Decision
 pub type Contribution = blending.Contribution
 pub type Uncovered = coverage.Uncovered
 pub type Receipt = receipts.Receipt

@@ -1,39 +1,25 @@
 // A running controller, which turns readings into commands and learns from errors.
 
 import ./blending {
-  ActiveRule, Contribution, Weighed, are_made_by, are_weighted_by_fit, belong_to, blend, includes,
-  is_between_outputs, is_clamped_sum, weigh,
+  ActiveRule, Contribution, Weighed, are_made_by, are_weighted_by_fit, belong_to, includes, weigh,
 }
 import ./conditions { are_met, are_sound }
-import ./coverage { Uncovered, are_uncovered, find_uncovered }
+import ./coverage { are_uncovered }
+import ./decisions { Decision, make_decision }
 import ./design { Design, DesignError, Input, are_worded_differently }
 import ./errors { Error }
 import ./history { History }
 import ./learning {
   are_credited, check_error, credit, follow_the_error, move_at_most, moves_are_limited,
 }
-import ./readings { are_complete, are_in_range, arrange, is_in_range, value_of, values_of }
+import ./readings { are_complete, are_in_range, arrange, has_reading_out_of_range, values_of }
 import ./receipts { Receipt, are_listed, credit_with_receipt }
 import ./restoring {
   are_learned_outputs, are_restored, can_restore, learned_outputs, restore_outputs,
 }
-import ./rounding { amounts_add_up, amounts_make_command, shares_add_up, shares_make_one }
 import ./rules { Rule, are_declared_alike, are_locked_alike, have_same_outputs }
 import ./sentences { read_sentence, says }
 import ./vocabulary { Vocabulary }
-
-pub data Decision {
-  command: F64,
-
-  // There's one for each rule that applies, in the order of the controller's rules.
-  contributions: List<Contribution>,
-
-  // Every reading if no rule applies, and otherwise each one that meets no condition of any rule.
-  uncovered: List<Uncovered>,
-}
-
-// Whether no rule applied, so that the command is the fallback.
-pub fn Decision.is_gap(self) -> Bool { @contributions.is_empty() }
 
 pub type Controller {
   inputs: List<Input>,
@@ -107,92 +93,48 @@ pub fn Controller.new(design: Design) -> Controller fails DesignError {
 // `now` is the time since any fixed start, and can't go back from one call to the next.
 pub fn Controller.decide(edit self, readings: [(Str, F64)], now: Duration) -> Decision fails Error {
   spec is_well_formed = are_complete(readings, old @inputs) and not (old @history).is_past(now)
+  spec given = values_of(readings, old @inputs)
+  spec time = now.micros()
 
-  claim succeeds == (is_well_formed and are_in_range(values_of(readings, @inputs), @inputs))
+  claim succeeds == (is_well_formed and are_in_range(given, @inputs))
   claim if is_well_formed and fails { fails :reading_out_of_range(_) }
-  claim if fails :reading_out_of_range(refused) {
-    any input in @inputs {
-      input.name == refused
-        and value_of(readings, refused).is_finite()
-        and not is_in_range(value_of(readings, refused), input)
-    }
-  }
-
+  claim if fails :reading_out_of_range(name) { has_reading_out_of_range(name, readings, @inputs) }
   claim if fails { identical(self, old self) }
   claim identical(@rules, old @rules)
 
   // Later feedback will find just the rules that apply.
   claim if succeeds {
-    @history.has_recorded(old @history, @history.active_at(now.micros()), now)
+    @history.has_recorded(old @history, @history.active_at(time), now)
   }
 
   claim if succeeds {
-    every position in 0..@rules.size {
-      @was_active(position, now.micros()) == @applies(position, readings)
-    }
+    every position in 0..@rules.size { @was_active(position, time) == @applies(position, readings) }
   }
 
-  // The contributions are those of the rules that apply.
+  // Each of those rules contributes by its fit, and feedback will go by the same shares.
   claim if succeeds {
-    every position, rule in @rules {
-      if @applies(position, readings) {
-        any each in result.contributions { each.rule == rule.sentence }
-      }
-    }
-  }
-
-  claim if succeeds {
-    every each in result.contributions {
-      any position, rule in @rules {
-        @applies(position, readings) and each.rule == rule.sentence and each.output == rule.output
-      }
-    }
-  }
-
-  // Each rule is weighted by its weakest condition, and feedback will go by the same shares.
-  claim if succeeds {
-    are_made_by(
-      result.contributions,
-      @history.active_at(now.micros()),
-      @rules,
-      values_of(readings, @inputs),
-    )
+    are_made_by(result.contributions, @history.active_at(time), @rules, given)
   }
 
   claim if succeeds { are_weighted_by_fit(result.contributions) }
 
-  // The contributions add up to the command, apart from rounding.
-  claim if succeeds and not result.is_gap() { is_clamped_sum(result.command, result.contributions) }
-  claim if succeeds { shares_add_up(result.contributions) }
-  claim if succeeds {
-    every scale: F64 { amounts_add_up(result.contributions, result.command, scale) }
+  // The command is the blend of the contributions, or else the fallback, and then a gap is counted.
+  claim if succeeds and not result.is_gap() { result.is_blended() and @gap_count == old @gap_count }
+  claim if succeeds and result.is_gap() {
+    identical(result.command, @fallback) and @gap_count == old @gap_count + 1
   }
 
   claim if succeeds {
-    if result.is_gap() {
-      identical(result.command, @fallback) and @gap_count == old @gap_count + 1
-    } else {
-      is_between_outputs(result.command, result.contributions) and @gap_count == old @gap_count
-    }
-  }
-
-  claim if succeeds {
-    are_uncovered(result.uncovered, @inputs, values_of(readings, @inputs), @rules, result.is_gap())
+    are_uncovered(result.uncovered, @inputs, given, @rules, result.is_gap())
   }
 
   if @history.is_past(now) { fail :time_went_back }
   values = arrange(readings, @inputs)
   Weighed { active, contributions } = take weigh(@rules, values)
-  blended = blend(contributions)
-  proof shares_make_one(contributions)
-  prove every scale: F64 { amounts_add_up(contributions, blended else @fallback, scale) } by {
-    if blended is some(command) { amounts_make_command(contributions, command, scale) }
-  }
-
-  if blended is none { @gap_count += 1 }
-  uncovered = find_uncovered(@inputs, values, @rules, is_gap: blended is none)
+  decision = make_decision(contributions, @fallback, @inputs, values, @rules)
+  if decision.is_gap() { @gap_count += 1 }
   @history.record(active, now)
-  Decision { command: blended else @fallback, contributions, uncovered }
+  decision
 }
 
 // Credits an error to the rules that were in force one response delay before `now`, and nudges

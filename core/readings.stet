@@ -50,8 +50,14 @@ pub spec fn are_in_range(values: [F64], inputs: [Input]) -> Bool {
     and every position, input in inputs { is_in_range(values[position], input) }
 }
 
+// Whether this names an input whose reading is finite, but isn't in its range.
+pub spec fn has_reading_out_of_range(name: Str, readings: [(Str, F64)], inputs: [Input]) -> Bool {
+  value = value_of(readings, name)
+  value.is_finite() and any input in inputs { input.name == name and not is_in_range(value, input) }
+}
+
 // An input with no range allows any value.
-pub spec fn is_in_range(value: F64, input: Input) -> Bool {
+spec fn is_in_range(value: F64, input: Input) -> Bool {
   if input.range is some(range) { range.low <= value <= range.high }
 }
 
@@ -59,7 +65,7 @@ pub spec fn values_of(readings: [(Str, F64)], inputs: [Input]) -> [F64] {
   inputs.map(input => value_of(readings, input.name))
 }
 
-pub spec fn value_of(readings: [(Str, F64)], input: Str) -> F64 {
+spec fn value_of(readings: [(Str, F64)], input: Str) -> F64 {
   if readings.first_where(((name, _)) => name == input) is some((_, value)) {
     value
   } else {
