@@ -1,5 +1,7 @@
 // A running controller, which turns readings into commands and learns from errors.
 
+part law_specs
+
 import ./blending {
   ActiveRule, Contribution, Weighed, are_made_by, are_weighted_by_fit, belong_to, includes, weigh,
 }
@@ -202,29 +204,14 @@ pub fn Controller.report(
   claim if fails { identical(self, old self) }
   claim if succeeds { @history.has_advanced(old @history, now) }
 
-  // The receipt lists just the rules that were active, and no other rule changes.
+  // The receipt lists just the rules that were active, and tells the truth about every change.
+  claim if succeeds {
+    result.accounts_for(old @rules, @rules, error, @learning_rate)
+  }
+
   claim if succeeds {
     every position, rule in @rules {
       result.lists(rule) == (old @history).was_active_in(position, first, end)
-    }
-  }
-
-  claim if succeeds {
-    every position, rule in @rules {
-      result.lists(rule) or identical(rule, (old @rules)[position])
-    }
-  }
-
-  claim if succeeds {
-    result.is_in_order_of(@rules) and 0.0 <= result.uncredited <= 1.0
-  }
-
-  // Each rule that's listed has moved once, by the share that's listed.
-  claim if succeeds {
-    every each in result.credits {
-      0.0 <= each.share <= 1.0 and any position, rule in @rules {
-        each.describes((old @rules)[position], rule, @learning_rate * each.share * error)
-      }
     }
   }
 
@@ -320,45 +307,14 @@ pub fn Controller.restore(edit self, outputs: Map<Text, F64>) fails Error {
   restore_outputs(edit @rules, outputs)
 }
 
-// The claims above and in proved.stet are written in these terms.
+// The claims above are written with these.
 
 pub spec fn Controller.applies(self, position: Int, readings: [(Str, F64)]) -> Bool {
   @rules.get(position) is some(rule) and are_met(rule.conditions, values_of(readings, @inputs))
 }
 
-pub spec fn Controller.response_delay(self) -> Duration { @history.delay }
-
-pub spec fn Controller.recalls(self, time: Int) -> Bool { @history.recalls(time) }
-
-internal spec fn Controller.active_at(self, time: Int) -> [ActiveRule] { @history.active_at(time) }
-
-internal spec fn Controller.arranged(self, readings: [(Str, F64)]) -> [F64] {
-  values_of(readings, @inputs)
-}
-
 pub spec fn Controller.was_active(self, position: Int, time: Int) -> Bool {
   includes(@history.active_at(time), position)
-}
-
-pub spec fn Controller.recalls_as(self, other: Controller, time: Int) -> Bool {
-  identical(@history.active_at(time), other.history.active_at(time))
-}
-
-// Whether feedback for this time will go by a contribution's share, for the rule that made it.
-pub spec fn Controller.will_credit(self, part: Contribution, time: Int) -> Bool {
-  any each in @history.active_at(time) {
-    @rules.get(each.position) is some(rule)
-      and rule.sentence == part.rule
-      and identical(each.share, part.share)
-  }
-}
-
-// Whether the rule that made a contribution has since been nudged by its share of an error.
-pub spec fn Controller.has_credited(self, before: [Rule], part: Contribution, error: F64) -> Bool {
-  before.size == @rules.size and any position, rule in @rules {
-    rule.sentence == part.rule
-      and rule.is_nudged(before[position], @learning_rate * part.share * error)
-  }
 }
 
 pub spec fn Controller.has_design_of(self, other: Controller) -> Bool {
@@ -368,25 +324,6 @@ pub spec fn Controller.has_design_of(self, other: Controller) -> Bool {
     and identical(@largest_error, other.largest_error)
     and @history.has_delay_and_wait_of(other.history)
     and are_declared_alike(other.rules, @rules)
-}
-
-pub spec fn Controller.has_locks_of(self, other: Controller) -> Bool {
-  are_locked_alike(other.rules, @rules)
-}
-
-pub spec fn Controller.has_outputs_of(self, other: Controller) -> Bool {
-  have_same_outputs(other.rules, @rules)
-}
-
-// Whether no later call could tell the two apart.
-pub spec fn Controller.is_in_state_of(self, other: Controller) -> Bool {
-  @has_design_of(other)
-    and identical(@rules, other.rules)
-    and @gap_count == other.gap_count
-    and @history.now == other.history.now
-    and every time: Int {
-      if @recalls(time) { @recalls_as(other, time) }
-    }
 }
 
 spec fn Controller.is_built_from(self, design: Design) -> Bool {

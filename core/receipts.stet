@@ -75,7 +75,7 @@ pub spec fn are_listed(
 }
 
 // Whether this gives a rule's real outputs, before and after it was nudged by `amount`.
-internal spec fn Credit.describes(self, before: Rule, after: Rule, amount: F64) -> Bool {
+spec fn Credit.describes(self, before: Rule, after: Rule, amount: F64) -> Bool {
   @rule == after.sentence
     and identical(@before, before.output)
     and identical(@after, after.output)
@@ -88,8 +88,28 @@ pub spec fn Receipt.lists(self, rule: Rule) -> Bool {
   any each in @credits { each.rule == rule.sentence }
 }
 
+// Whether each rule that's listed has moved once, by the share that's listed, and no other has
+// changed.
+internal spec fn Receipt.accounts_for(
+  self,
+  before: [Rule],
+  after: [Rule],
+  error: F64,
+  rate: F64,
+) -> Bool {
+  after.size == before.size
+    and @is_in_order_of(after)
+    and 0.0 <= @uncredited <= 1.0
+    and (every position, rule in after { @lists(rule) or identical(rule, before[position]) })
+    and every each in @credits {
+      0.0 <= each.share <= 1.0 and any position, rule in after {
+        each.describes(before[position], rule, rate * each.share * error)
+      }
+    }
+}
+
 // Whether the credits come in the order of their rules, with none twice.
-internal spec fn Receipt.is_in_order_of(self, rules: [Rule]) -> Bool {
+spec fn Receipt.is_in_order_of(self, rules: [Rule]) -> Bool {
   every at, first in @credits {
     every next in at + 1..@credits.size {
       every position, rule in rules {
