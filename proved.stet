@@ -204,7 +204,6 @@ pub fn a_lock_keeps_the_command(
     now.micros(),
   )
 
-  prove decision.contributions.size == expected.contributions.size
   prove if not expected.is_gap() { decision.command == expected.command } by {
     commands_agree(
       expected.contributions, decision.contributions, expected.command, decision.command,

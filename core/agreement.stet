@@ -33,8 +33,10 @@ pub proof fn fits_agree(
     each.position == b[at].position and first_parts[at].fit == second_parts[at].fit
   }
 
-  // Each has the other's rules, and both are in order.
+  // The second has all of the first's rules.
   prove every each in a { includes(b, each.position) }
+
+  // The first has all of the second's too, and both are in order.
   prove every each in b { includes(a, each.position) }
   same_members_sorted(a.map(each => each.position), b.map(each => each.position), (x, y) => x < y)
 }
