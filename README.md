@@ -172,15 +172,15 @@ With 16,807 rules over five inputs, a decision and its feedback take about 0.5 m
 A controller keeps the decisions of one response delay plus the longest wait. A long wait takes memory, but doesn't slow `decide` or `learn`. A result finds its place by a binary search, and a blended one then takes time for each decision in its stretch and each rule in the design. With three rules, a week of decisions, one a second, and 100,000 spot samples take about 0.25 s.
 
 ## What's proved
-- **Designs.** In a design that's accepted, no sentence is there twice, however it's spaced, each rule has just the conditions and the action that its sentence spells, and any largest error or input's range is valid.
+- **Designs.** In a design that's accepted, no sentence is there twice, however it's spaced, each rule has just the conditions and the action that its sentence spells, any largest error is finite and above zero, and each input's range has finite ends that are in order.
 - **Fits.** A term fits fully at its top, not at all outside its range, and by a straight line along each slope. A `not` fits by 1 minus that, and a rule fits as well as its weakest condition.
 - **Gaps.** When no rule applies, the command is the fallback and the gap count goes up by one. Nothing else changes that count. The uncovered readings are just those described above.
 - **Commands.** Otherwise the contributions name just the rules that apply, once each, and the command lies between their lowest and highest outputs. Each `share` is its rule's fit over the total fit, and each `amount` is that share of the rule's output.
 - **Sums.** The command is the sum of the amounts, or else the highest or lowest output if rounding takes the sum past it. For n rules, the two differ by at most n × 1e-13 times the largest output's size (or times 1e-30, if that's more), and the shares' sum is within n × 4e-15 of 1. Those bounds hold while no output is beyond ±1e30, some rule fits by at least 1e-30, and at most a billion rules apply.
 - **Feedback.** `learn` moves only the free rules of the decision that was in force one response delay earlier, whatever was called in between. It moves them as described above, by the shares that the decision returned, and never against the error.
-- **Results.** A receipt lists just the rules that applied one response delay before some moment of the measurement, once each and in the controller's order, and no other rule changes. Each moves as it would for `learn`, by the share that's listed, and its credit tells the truth about that. A spot sample has its decision's shares, or else goes wholly to nobody. One that's measured now does just what `learn` does, whatever the longest wait.
+- **Results.** A receipt lists just the rules that applied one response delay before some moment of the measurement, whatever was called in between. They come once each, in the controller's order, and no other rule changes. Each moves as it would for `learn`, by the share that's listed, and its credit gives its real outputs, and whether it's locked or was cut short. A spot sample has its decision's shares, or else goes wholly to nobody. One that's measured now does just what `learn` does, whatever the longest wait.
 - **Limits.** Every output stays within its action's range, and is never NaN. If there's a largest error, no call but `restore` moves an output further than the learning rate times that error, apart from rounding. No call changes the design's limits.
-- **Locks.** A locked rule stays locked and keeps its output, whatever is called. Only the design and `lock` can lock a rule. `lock` changes nothing but that one rule's lock, so the same readings give the same command just before and just after it.
+- **Locks.** A locked rule stays locked and keeps its output, whatever is called, so one that the design locks keeps its start. Only the design and `lock` can lock a rule. `lock` changes nothing but that one rule's lock, so the same readings give the same command just before and just after it.
 - **Saving.** `learned` and `restore` give and set just the outputs described above, and `restore` changes nothing else. After any calls at all, a new controller of the same design accepts what `learned` returns, and then has the very same outputs, with only the design's locks.
 - **Memory.** A controller forgets each decision or pause once no error could reach it, and keeps only the last of those made at the same time.
 - **Refusals.** A call that's refused changes nothing. `decide` refuses just a time that goes back, or a reading that's missing, repeated, not finite, out of range or for an unknown input. If a range is the only thing wrong, it gives `:reading_out_of_range`, which always names an input whose reading is finite and outside its range. `report` gives the first of its six reasons that applies, and `learn` the first of the first three. `pause` refuses just a time that goes back, and `restore` and `lock` just what's described above.
@@ -194,6 +194,6 @@ A controller keeps the decisions of one response delay plus the longest wait. A 
 - Suggestions train no rule when they're made as shown above.
 - Contributions add up in a few cases beyond the bounds above. At the very ends of F64's range, the amounts can add up to 0 or infinity, though the command still lies between the outputs.
 
-Besides examples, the tests run generated designs beside a plain model, through every kind of call, and try designs with odd names, shapes and numbers. Scripts measure time and memory at large sizes. That the 64-bit gap count doesn't overflow is checked at run time.
+Besides examples, the tests in tests/ run generated designs beside a plain model, through every kind of call, and try designs with odd names, shapes and numbers. The scripts in test/ measure time and memory at large sizes. That the 64-bit gap count doesn't overflow is checked at run time.
 
 Nothing shows that learning will settle on your plant. The tests show that it helps on three simulated problems. They try the guide to rates only on a plant whose error follows one rule's command in a straight line, with spot samples and no noise.
